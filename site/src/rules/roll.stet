@@ -27,6 +27,15 @@ pub data Roll {
 
 pub fn turned(angle: Angle, by: Size) -> Angle { (angle + by) % full_turn }
 
+// The radius of the cardboard core, as a share of a full roll's.
+pub const core_size = 0.22
+
+// The roll's radius when it has this much paper on it, as a share of its radius when full.
+pub fn Roll.size_with(self, left: Int) -> F64 {
+  share = F64(left) / F64(max(@length, 1))
+  (core_size * core_size + (1.0 - core_size * core_size) * share).sqrt()
+}
+
 // Whether there's a crease anywhere between two distances from the core.
 pub fn Roll.is_creased(self, from: Int, to: Int) -> Bool {
   @creases.any(crease => crease.overlaps(from, to))

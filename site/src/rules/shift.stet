@@ -1,0 +1,236 @@
+// One run of the press, from the first roll to the last copy or the first tear.
+import ./dancer { Band, SettlingTick, resting_tension, settling_ticks }
+import ./join { Join }
+import ./paper { Paper, press_length }
+import ./roll { Angle, Roll }
+import ./spinner { Spinner, Stride, brush_ticks, full_pace }
+import ./web { join_length, page_length }
+
+pub const loading_ticks = 160
+
+pub type Stage =
+  // The next roll is being lifted into place.
+  | loading(tick: Int)
+  | ready
+  // The brush is pressing the web against the fresh roll, whose speed is held meanwhile.
+  | brushing(tick: Int)
+  // The patch has stuck, and the dancer is still swinging.
+  | settling(join: Join, tick: SettlingTick)
+  | last_roll
+  | delivered
+  | torn(join: Join)
+  | ran_out
+
+// What a tick can bring about, for the page to show or play.
+pub type Event = patch_passed | missed | stuck | held | ended
+
+pub type Shift {
+  pub readonly stride: Stride,
+  pub readonly paper: Paper,
+  pub readonly stage: Stage,
+  pub readonly spinner: Spinner = Spinner {},
+  pub readonly is_held: Bool = false,
+  // How far the running roll has turned past the place where its patch was.
+  pub readonly running_angle: Angle = 0,
+  // The joins that have held.
+  pub readonly joins: List<Join> = [],
+  pub readonly misses: Size = 0,
+}
+  // Each change of roll made one join, which has held, is still in doubt or has torn.
+  claim @paper.current == @joins.size + (if @stage is :settling(_, _) | :torn(_) { 1 } else { 0 })
+  // No join has held through more tension than its paper can take.
+  claim every join in @joins { join.peak <= join.strength }
+  claim if @stage is :settling(join, _) { @tension() <= join.peak <= join.strength }
+  claim if @stage is :settling(join, _) { join.bulge == @paper.running_roll().bulge }
+  // A mismatch that the paper can't take never holds, even if the roll's thump works against it.
+  claim every join in @joins { not join.is_hopeless() }
+  claim if @stage is :settling(join, tick) and tick >= join.hardest_tick() {
+    not join.is_hopeless()
+  }
+  // The web tears only when it's overloaded, which never follows a join in the safe band.
+  claim if @stage is :torn(join) { join.peak > join.strength and not join.was_safe() }
+  // A shift is delivered only when every roll has been joined and used up.
+  claim if @stage is :last_roll | :delivered { not @paper.has_fresh_roll() }
+  claim if @stage is :delivered { @paper.remaining() == 0 }
+
+pub fn Shift.new(stride: Stride, take rolls: List<Roll>) -> Shift {
+  require not rolls.is_empty()
+
+  paper = Paper(rolls)
+  fresh = paper.fresh_roll() else return Shift { stride, paper, stage: :last_roll }
+  Shift { stride, paper, stage: :ready, spinner: Spinner { angle: fresh.loaded_at } }
+}
+
+pub fn Shift.is_over(self) -> Bool { @stage is :delivered | :torn(_) | :ran_out }
+
+// Whether a fresh roll is on the spindle, waiting to be joined.
+pub fn Shift.is_armed(self) -> Bool { @stage is :ready | :brushing(_) }
+
+pub fn Shift.tension(self) -> Int {
+  match @stage {
+    :settling(join, tick) => tension_of(@paper.running_roll(), @running_angle, join, tick)
+    :delivered | :torn(_) | :ran_out => 0
+    else => resting_tension + dancer.thump(@paper.running_roll().rise_at(@running_angle))
+  }
+}
+
+fn tension_of(roll: Roll, angle: Angle, join: Join, tick: SettlingTick) -> Int {
+  max(resting_tension + dancer.thump(roll.rise_at(angle)) + dancer.jerk(join.slip, tick), 0)
+}
+
+// The strength of the weakest paper that the patch could stick to, if the brush came down now.
+pub fn Shift.strength_ahead(self, fresh: Roll) -> Int {
+  nearest_core = @paper.left - @stride * brush_ticks - join_length
+  joint_strength(@paper.running_roll(), nearest_core, @paper.left, fresh)
+}
+
+fn joint_strength(running: Roll, from: Int, to: Int, fresh: Roll) -> Int {
+  claim 540 <= result <= 1200
+
+  outer_layer = fresh.strength_between(fresh.length - join_length, fresh.length)
+  min(running.strength_between(from, to), outer_layer)
+}
+
+pub fn Shift.safe_band(self, fresh: Roll) -> Band {
+  dancer.safe_band(@strength_ahead(fresh), fresh.bulge)
+}
+
+pub fn Shift.hold(edit self) { @is_held = true }
+
+// Letting go brings the brush down, if there's a fresh roll ready for it.
+pub fn Shift.release(edit self) {
+  if @is_held and @stage is :ready { @stage = :brushing(0) }
+  @is_held = false
+}
+
+pub fn Shift.tick(edit self) -> Event? {
+  // The roll changes only when the brush is down and the patch is under it.
+  claim if @paper.current != old @paper.current {
+    old @stage is :brushing(_) and @spinner.is_patch_at_brush()
+  }
+
+  claim @paper.rolls == old @paper.rolls
+  claim if old @is_over() { identical(self, old self) }
+
+  if @is_over() { return none }
+  if @stage is :settling(join, tick) { return @settle(join, tick) }
+
+  @run_press()
+  if @paper.left == 0 and @paper.has_fresh_roll() { return @end(:ran_out) }
+  match @stage {
+    :loading(tick) => @stage = if tick + 1 < loading_ticks { :loading(tick + 1) } else { :ready }
+    :ready => return @spin()
+    :brushing(tick) => return @brush(tick)
+    :last_roll if @is_last_roll_through() => return @end(:delivered)
+    else => {}
+  }
+
+  none
+}
+
+fn Shift.is_last_roll_through(self) -> Bool {
+  not @paper.has_fresh_roll() and @paper.left == 0 and @paper.tail_gap >= press_length
+}
+
+fn Shift.run_press(edit self) {
+  proved require not @is_over() and @stage is not :settling(_, _)
+
+  @running_angle = @next_running_angle()
+  @paper.run(@stride)
+}
+
+// A roll turns faster as it shrinks.
+fn Shift.next_running_angle(self) -> Angle {
+  if @paper.left == 0 { return @running_angle }
+  step = F64(@stride * 1000) / @paper.running_roll().size_with(@paper.left)
+  roll.turned(@running_angle, step.to_int_clamped(0, roll.full_turn))
+}
+
+fn Shift.spin(edit self) -> Event? {
+  if @is_held { @spinner.drive() } else { @spinner.coast() }
+  before = @spinner.angle
+  @spinner.turn(@stride)
+  if @spinner.angle < before { :patch_passed } else { none }
+}
+
+fn Shift.brush(edit self, tick: Int) -> Event? {
+  proved require @stage is :brushing(_)
+
+  @spinner.turn(@stride)
+  if @spinner.is_patch_at_brush() and @paper.fresh_roll() is some(fresh) {
+    return @stick(@join_with(fresh))
+  }
+
+  if tick + 1 < brush_ticks {
+    @stage = :brushing(tick + 1)
+    return none
+  }
+
+  // The bare roll has only scuffed the web.
+  @paper.smudge(page_length)
+  @misses += 1
+  @stage = :ready
+  :missed
+}
+
+fn Shift.join_with(self, fresh: Roll) -> Join {
+  (from, to) = (@paper.left - join_length, @paper.left)
+  Join {
+    slip: full_pace - @spinner.patch_pace(fresh),
+    strength: joint_strength(@paper.running_roll(), from, to, fresh),
+    is_creased: @paper.running_roll().is_creased(from, to),
+    bulge: fresh.bulge,
+    stub: @paper.left,
+  }
+}
+
+fn Shift.stick(edit self, take join: Join) -> Event {
+  // No join is made unless the brush is down and the patch is under it.
+  proved require @stage is :brushing(_) and @spinner.is_patch_at_brush()
+  proved require @paper.fresh_roll()?.bulge == join.bulge
+
+  @paper.smudge(join.smudge_length())
+  @paper.change_roll()
+  @running_angle = @spinner.angle
+  join.peak = tension_of(@paper.running_roll(), @running_angle, join, 0)
+  @stage = :settling(join, 0)
+  :stuck
+}
+
+fn Shift.settle(edit self, take join: Join, tick: SettlingTick) -> Event? {
+  proved require @stage == :settling(join, tick)
+
+  angle = @next_running_angle()
+  @paper.run(@stride)
+  @running_angle = angle
+  if tick + 1 == settling_ticks {
+    @joins.push(join)
+    if @paper.fresh_roll() is some(fresh) {
+      @spinner = Spinner { angle: fresh.loaded_at }
+      @stage = :loading(0)
+    } else {
+      @stage = :last_roll
+    }
+
+    return :held
+  }
+
+  join.peak = max(join.peak, tension_of(@paper.running_roll(), angle, join, tick + 1))
+  if join.peak > join.strength {
+    @paper.sweep()
+    @stage = :torn(join)
+    return :ended
+  }
+
+  @stage = :settling(join, tick + 1)
+  none
+}
+
+fn Shift.end(edit self, ending: Stage) -> Event {
+  proved require not @is_over() and @stage is not :settling(_, _)
+  proved require ending is :ran_out or (ending is :delivered and @is_last_roll_through())
+
+  @paper.sweep()
+  @stage = ending
+  :ended
+}

@@ -1,0 +1,104 @@
+import ./web { Span }
+
+// The press takes 20 mm in a tick, so a roll at full pace turns once in 200 ticks.
+fn two_rolls(first: Roll = Roll { length: 50_000 }) -> Shift {
+  Shift(20, [first, Roll { length: 20_000 }])
+}
+
+fn run(edit shift: Shift, ticks: Int) {
+  for _ in 0..ticks { _ = shift.tick() }
+}
+
+fn run_to_end(edit shift: Shift) {
+  while not shift.is_over() { _ = shift.tick() }
+}
+
+// Holds the button until the roll has this pace, and lets go when the patch is next at the brush.
+fn join_at(edit shift: Shift, pace: Int) {
+  shift.hold()
+  while shift.spinner.pace < pace { _ = shift.tick() }
+  shift.spinner.angle = roll.full_turn - 1
+  shift.release()
+  expect shift.tick() == :stuck
+}
+
+test "a matched join holds, and costs only the stub and the pages that it's in" {
+  var shift = two_rolls()
+  run(edit shift, 1000)
+  join_at(edit shift, full_pace)
+  run_to_end(edit shift)
+  expect shift.stage is :delivered
+
+  // The spin-up took 789 ticks and the brush one, so 6400 + 1790 * 20 = 42,200 had been used.
+  expect shift.joins.map(join => join.stub) == [7800]
+  expect shift.paper.web.joins == [42_200]
+  expect shift.paper.web.pages.size == 155 and shift.paper.web.copies == 154
+  expect shift.paper.wasted() == 7800 + 400 + 200
+}
+
+test "a rough join holds, but smudges the pages after it" {
+  var shift = two_rolls()
+  join_at(edit shift, 9250)
+  run_to_end(edit shift)
+  expect shift.stage is :delivered
+  expect 5 <= shift.paper.web.spoiled_pages() <= 7
+}
+
+test "a roll that's too slow or too fast tears the web" {
+  var shift = two_rolls()
+  join_at(edit shift, each(3000, 8950, 11_500, 12_500))
+  run_to_end(edit shift)
+  expect shift.stage is :torn(_) and shift.joins.is_empty()
+}
+
+test "a join that good paper would survive tears a creased layer" {
+  var shift = two_rolls(first: Roll { length: 50_000, creases: [Span { from: 0, to: 40_000 }] })
+  join_at(edit shift, 9250)
+  run_to_end(edit shift)
+  expect shift.stage is :torn(Join { is_creased: true, strength: 675, .. })
+}
+
+test "a brush that misses the patch joins nothing, and can be tried again" {
+  var shift = two_rolls()
+  shift.hold()
+  run(edit shift, 20)
+  shift.release()
+  run(edit shift, brush_ticks - 1)
+  expect shift.tick() == :missed
+  expect shift.paper.current == 0 and shift.misses == 1
+  join_at(edit shift, full_pace)
+  run_to_end(edit shift)
+  expect shift.stage is :delivered
+}
+
+test "a patch that goes by with the brush up joins nothing, and the old roll runs out" {
+  var shift = two_rolls()
+  shift.hold()
+  run_to_end(edit shift)
+  expect shift.stage is :ran_out
+
+  // The press holds 16 of the first roll's 125 pages, and the fresh roll is untouched.
+  expect shift.paper.web.copies == 109
+  expect shift.paper.wasted() == 6400 and shift.paper.remaining() == 20_000
+}
+
+test "letting go does nothing unless the button was held and a roll is ready" {
+  var shift = Shift(20, List.filled(3, Roll { length: 50_000 }))
+  shift.release()
+  expect shift.stage is :ready
+  join_at(edit shift, full_pace)
+  run(edit shift, settling_ticks)
+  shift.hold()
+  shift.release()
+  expect shift.stage is :loading(0)
+}
+
+test "the patch sticks just when it's in reach" (pace: spinner.Pace, angle: Angle) {
+  var shift = two_rolls()
+  shift.spinner = Spinner { pace, angle }
+  was_in_reach = shift.spinner.is_patch_in_reach(shift.stride)
+  shift.hold()
+  shift.release()
+  run(edit shift, brush_ticks)
+  expect (shift.paper.current == 1) == was_in_reach
+}
