@@ -95,6 +95,18 @@ pub fn Shift.safe_band(self, fresh: Roll) -> Band {
   dancer.safe_band(@strength_ahead(fresh), fresh.bulge)
 }
 
+// Whether letting go now is sure to make a join that holds, so long as the old roll lasts.
+pub fn Shift.is_safe_to_release(self) -> Bool {
+  fresh = @paper.fresh_roll() else return false
+  @stage is :ready
+    and @spinner.is_patch_in_reach(@stride)
+    and @safe_band(fresh).has(@spinner.patch_pace(fresh))
+}
+
+// What the old roll would have left when the fresh one is up to speed, if the button were held from
+// now on. It's negative if that would be too late.
+pub fn Shift.left_at_match(self) -> Int { @paper.left - @spinner.ticks_to_match() * @stride }
+
 pub fn Shift.hold(edit self) { @is_held = true }
 
 // Letting go brings the brush down, if there's a fresh roll ready for it.

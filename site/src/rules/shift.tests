@@ -93,7 +93,7 @@ test "letting go does nothing unless the button was held and a roll is ready" {
   expect shift.stage is :loading(0)
 }
 
-test "the patch sticks just when it's in reach" (pace: spinner.Pace, angle: Angle) {
+fn expect_reach_is_true(pace: spinner.Pace, angle: Angle) {
   var shift = two_rolls()
   shift.spinner = Spinner { pace, angle }
   was_in_reach = shift.spinner.is_patch_in_reach(shift.stride)
@@ -101,4 +101,12 @@ test "the patch sticks just when it's in reach" (pace: spinner.Pace, angle: Angl
   shift.release()
   run(edit shift, brush_ticks)
   expect (shift.paper.current == 1) == was_in_reach
+}
+
+test "the patch sticks just when it's in reach" (pace: spinner.Pace, angle: Angle) {
+  expect_reach_is_true(pace, angle)
+}
+
+test "that's so at both ends of the reach" {
+  expect_reach_is_true(full_pace, each(179_999, 180_000, 199_999, 2_399_999, 2_400_000))
 }

@@ -46,9 +46,9 @@ pub fn Spinner.is_patch_at_brush(self) -> Bool { @angle < patch_angle }
 // How much of a turn passes under the brush while it's down.
 pub fn Spinner.reach(self, stride: Stride) -> Int { @step(stride) * brush_ticks }
 
-// Whether the patch would meet the brush, if that came down now.
+// Whether the patch would meet the brush, if that came down in the next tick.
 pub fn Spinner.is_patch_in_reach(self, stride: Stride) -> Bool {
-  @is_patch_at_brush() or @angle + @reach(stride) >= roll.full_turn
+  @angle + @step(stride) < patch_angle or @angle + @reach(stride) >= roll.full_turn
 }
 
 // A lopsided roll's fat side moves faster than its thin side.

@@ -1,0 +1,80 @@
+// The week's six newspapers. Each brings a new difficulty, and deals its rolls afresh every time.
+import random { Rng }
+import ./paper { press_length }
+import ./roll { Bulge, Roll, Strength, full_turn }
+import ./shift { Shift }
+import ./spinner { Stride, ticks_a_second }
+import ./web { Span, page_length }
+
+pub type Creasing = smooth | at_core | in_bands
+
+pub table Edition | title: Str | stride: Stride | joins: Size | strength: Strength | bulge: Bulge
+    | creasing: Creasing {
+  monday    | "Parish Gazette"   | 18 | 2 | 1000 | 0  | :smooth
+  tuesday   | "Evening Echo"     | 19 | 3 | 860  | 0  | :at_core
+  wednesday | "Turf Times"       | 20 | 3 | 900  | 35 | :smooth
+  thursday  | "Airmail Weekly"   | 21 | 4 | 740  | 0  | :in_bands
+  friday    | "Market Flyer"     | 25 | 4 | 860  | 25 | :at_core
+  saturday  | "Election Special" | 27 | 5 | 780  | 30 | :in_bands
+}
+
+// How long each roll lasts. This doesn't vary, so that one attempt can be compared with another.
+const roll_seconds = [10, 12, 10, 13, 11]
+const last_roll_seconds = 8
+
+// How many pages each join may cost, on average, for two stars and for three.
+const two_star_loss = 20
+const three_star_loss = 10
+
+pub type Stars = Int where 0 <= it <= 3
+
+pub fn Edition.next(self) -> Edition? { Edition.all.get(Int(self) + 1) }
+
+fn Edition.roll_lengths(self) -> List<Size> {
+  a_second = @stride * ticks_a_second
+  var lengths: List<Size> = roll_seconds[..@joins].map(seconds => seconds * a_second)
+  lengths[0] += press_length
+  lengths.push(last_roll_seconds * a_second)
+  lengths
+}
+
+pub fn Edition.deal(self, seed: Int) -> Shift {
+  var rng = random.new(seed), rolls = List<Roll>()
+  for number, length in @roll_lengths() {
+    rolls.push(Roll {
+      length,
+      strength: @strength,
+      bulge: @bulge,
+      fat_side: rng.below(full_turn),
+      // The patch starts well away from the brush, so that a stray tap does little harm.
+      loaded_at: rng.between(full_turn / 12, full_turn * 2 / 3),
+      creases: if number < @joins { creases(@creasing, edit rng) } else { [] },
+    })
+  }
+
+  Shift(@stride, rolls)
+}
+
+fn creases(creasing: Creasing, edit rng: Rng) -> List<Span> {
+  match creasing {
+    :smooth => []
+    :at_core => [Span { from: 0, to: rng.between(4000, 8000) }]
+    :in_bands => {
+      core = Span { from: 0, to: rng.between(2000, 5000) }
+      from = core.to + rng.between(5000, 7000)
+      [core, Span { from, to: from + rng.between(3000, 6000) }]
+    }
+  }
+}
+
+// The copies that it takes to earn two stars, and three. One is for finishing at all.
+pub fn Edition.targets(self) -> (Int, Int) {
+  most = @roll_lengths().sum() / page_length
+  (most - @joins * two_star_loss, most - @joins * three_star_loss)
+}
+
+// The stars for a shift that was delivered with this many copies.
+pub fn Edition.stars_for(self, copies: Int) -> Stars {
+  (two, three) = @targets()
+  if copies >= three { 3 } else if copies >= two { 2 } else { 1 }
+}
