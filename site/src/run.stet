@@ -1,0 +1,60 @@
+// A shift as it's watched. This turns the time between frames into ticks, and keeps the few things
+// that move in the picture but mean nothing to the rules.
+import ./rules/edition { Edition }
+import ./rules/old_hand
+import ./rules/shift { Event, Shift }
+import ./rules/spinner { ticks_a_second }
+
+// There's nothing to do while the last roll is printed, so it goes by faster.
+const last_roll_speedup = 3.0
+const old_hand_margin = 6000
+
+pub type Run {
+  pub readonly edition: Edition,
+  pub readonly shift: Shift,
+  // Whether the old hand is working the button.
+  is_demo: Bool,
+  // The part of a tick that the last frame left over.
+  spare_ticks: F64 = 0.0,
+  // This goes from 0 when the brush is up to 1 when it's down.
+  pub readonly brush_travel: F64 = 0.0,
+  pub readonly seconds_since_end: F64 = 0.0,
+}
+
+pub fn Run.new(edition: Edition, seed: Int, is_demo: Bool = false) -> Run {
+  Run { edition, shift: edition.deal(seed), is_demo }
+}
+
+pub fn Run.advance(edit self, seconds: F64) -> List<Event> {
+  if @shift.is_over() { @seconds_since_end += seconds }
+  speed = if @shift.stage is :last_roll { last_roll_speedup } else { 1.0 }
+  @spare_ticks += seconds * speed * F64(ticks_a_second)
+
+  var events = List<Event>()
+  while @spare_ticks >= 1.0 {
+    @spare_ticks -= 1.0
+    if @tick() is some(event) { events.push(event) }
+  }
+
+  events
+}
+
+fn Run.tick(edit self) -> Event? {
+  if @is_demo { old_hand.work(edit @shift, old_hand_margin) }
+  event = @shift.tick()
+
+  // The brush comes down much faster than it goes back up.
+  if event == :stuck { @brush_travel = 1.0 }
+  change = if @shift.stage is :brushing(_) { 0.15 } else { -0.03 }
+  @brush_travel = (@brush_travel + change).clamp(0.0, 1.0)
+  event
+}
+
+// How far the web has been pulled, in millimeters. It turns the press's cylinders.
+pub fn Run.travel(self) -> F64 { F64(@shift.paper.web.length + @shift.paper.tail_gap) }
+
+// The ticks since the last patch stuck, which stop when the press does. It's large if none has.
+pub fn Run.ticks_since_join(self) -> F64 {
+  join = @shift.paper.web.joins.last() else return 1e6
+  (@travel() - F64(join)) / F64(@shift.stride)
+}

@@ -1,0 +1,12 @@
+test "the press runs at the same speed at any frame rate" {
+  frames = each(16, 64, 128)
+  var run = Run(:monday, 1)
+  for _ in 0..frames { _ = run.advance(1.0 / F64(frames)) }
+  expect run.travel() == 6400.0 + 3600.0
+}
+
+test "the old hand joins every roll of a demonstration" {
+  var run = Run(:tuesday, 1, is_demo: true)
+  events = run.advance(60.0).filter(event => event != :patch_passed)
+  expect events == [:stuck, :held, :stuck, :held, :stuck, :held, :ended]
+}
