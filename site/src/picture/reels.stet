@@ -47,7 +47,7 @@ pub fn draw_face(pen: Pen, reel: Reel, has_patch: Bool) {
   }
 
   draw_core(pen, reel, wheel)
-  if has_patch { draw_patch(pen, reel, 22.0) }
+  if has_patch { draw_patch(pen, reel, 30.0) }
 }
 
 fn draw_layer(pen: Pen, layer: Wheel) { ink.ring(pen, layer.center, layer.radius, 1.0, "#d3c39c") }

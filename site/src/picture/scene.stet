@@ -1,11 +1,13 @@
 // Draws one frame.
 import browser
+import ./gauges
 import ./ink { Pen }
 import ./layout
 import ./reels
 import ./rollers
 import ./room
 import ./sheet { Sheet }
+import ./strip
 import ../run { Run }
 
 // The machine gets its depth from being drawn as thin slices, from the far side to the near one.
@@ -20,6 +22,8 @@ pub fn draw(pen: Pen, run: Run) {
   room.draw(pen)
   draw_machine(pen, run)
   room.draw_floor(pen)
+  gauges.draw(pen, run)
+  strip.draw(pen, run.shift)
 }
 
 fn at_depth(pen: Pen, depth: F64, paint: fn()) {

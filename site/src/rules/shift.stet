@@ -24,6 +24,8 @@ pub type Stage =
 // What a tick can bring about, for the page to show or play.
 pub type Event = patch_passed | missed | stuck | held | ended
 
+pub type Signal = slow | matched | fast
+
 pub type Shift {
   pub readonly stride: Stride,
   pub readonly paper: Paper,
@@ -95,12 +97,17 @@ pub fn Shift.safe_band(self, fresh: Roll) -> Band {
   dancer.safe_band(@strength_ahead(fresh), fresh.bulge)
 }
 
+// How the fresh roll's patch compares with the safe band, if there's a roll waiting to be joined.
+pub fn Shift.signal(self) -> Signal? {
+  if not @is_armed() { return none }
+  fresh = try @paper.fresh_roll()
+  (band, pace) = (@safe_band(fresh), @spinner.patch_pace(fresh))
+  if band.has(pace) { :matched } else if pace < band.slowest { :slow } else { :fast }
+}
+
 // Whether letting go now is sure to make a join that holds, so long as the old roll lasts.
 pub fn Shift.is_safe_to_release(self) -> Bool {
-  fresh = @paper.fresh_roll() else return false
-  @stage is :ready
-    and @spinner.is_patch_in_reach(@stride)
-    and @safe_band(fresh).has(@spinner.patch_pace(fresh))
+  @stage is :ready and @signal() == :matched and @spinner.is_patch_in_reach(@stride)
 }
 
 // What the old roll would have left when the fresh one is up to speed, if the button were held from
