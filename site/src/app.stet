@@ -1,29 +1,47 @@
-import browser
-import ./picture/scene
-import ./run { Run }
+// The Flying Splice: join a fresh roll of paper to a press that's running at full speed.
+import icons { Icon }
+import ./desk { Desk }
+import ./game
+import ./menu { Briefing, Week }
+import ./stage { Stage }
+import ./words
 
-var run = Run(:saturday, 1, is_demo: true)
-
-fn animate(canvas: HTMLCanvasElement) {
-  pen = canvas.get_context("2d") else return
-  var last_frame = await Window.next_frame()
-  loop {
-    now = await Window.next_frame()
-    _ = @run.advance(min(now - last_frame, 100.0) / 1000.0)
-    last_frame = now
-    scene.draw(pen, @run)
+fn key_down(event: KeyEvent) {
+  if game.phase == :menu { return }
+  if event.key == "Escape" { game.pause() }
+  if event.key == " " {
+    event.prevent_default()
+    if not event.repeat { game.press(event.key) }
   }
 }
 
+fn key_up(event: KeyEvent) {
+  // Some browsers would otherwise click whichever button has the focus.
+  if event.key == " " and game.phase != :menu { event.prevent_default() }
+  game.let_go(event.key)
+}
+
 view Page() {
-  <main>
-    <h1>"The Flying Splice"</h1>
-    <canvas
-      width="1200"
-      height="620"
-      role="img"
-      aria-label="The press"
-      on.mount={await animate(element)}
-    ></canvas>
+  live edition = game.run.edition
+
+  <main class="light" on.keydown={key_down(event)} on.keyup={key_up(event)}>
+    <header>
+      <p class="dateline">"{words.day(@edition)}'s " <i>{@edition.title}</i></p>
+      <h1>"The Flying Splice"</h1>
+      <div class="tools">
+        if game.is_running {
+          <button class="ghost icon" aria-label="Pause" on.click={game.pause()}>
+            <Icon name={icons.pause}/>
+          </button>
+        }
+      </div>
+    </header>
+    <Stage/>
+    if game.phase == :menu {
+      <Briefing edition={@edition}/>
+      <Week chosen={@edition}/>
+    } else {
+      <Desk/>
+    }
   </main>
 }

@@ -1,7 +1,109 @@
-import test_tabs { TestColor, css, open_tab, wait }
+import test_tabs { css, wait }
+import ./helpers { cue, make_join, open_game, start_monday, wait_for_cue, wait_for_green }
 
-test "the fresh roll is drawn on its spindle" with test_tabs {
-  tab = open_tab("/")
-  wait(100ms)
-  expect tab.color_at(css("canvas"), 368.0, 404.0) == TestColor { r: 27, g: 69, b: 70, a: 255 }
+with test_tabs
+
+test "following the cues prints Monday's edition" {
+  tab = start_monday()
+  expect cue(tab) == "Wait. What's left on the old roll will be wasted."
+  make_join(tab)
+  wait_for_cue(tab, "The join held.")
+  make_join(tab)
+  wait_for_cue(tab, "That was the last join.")
+  wait_for_cue(tab, "The edition is out.")
+}
+
+test "the picture and the button can each be held with a pointer, even if it slides off" {
+  target = css(each("canvas", ".big-button"))
+  tab = start_monday()
+  tab.point_at(target, 40.0, 40.0)
+  tab.pointer_down()
+  tab.point_at(target, -30.0, -20.0)
+  wait_for_green(tab)
+  tab.pointer_up()
+  wait_for_cue(tab, "The join held.")
+}
+
+test "Enter holds the button while it has the focus" {
+  tab = start_monday()
+  tab.key_down("enter")
+  wait_for_green(tab)
+  tab.key_up("enter")
+  wait_for_cue(tab, "The join held.")
+}
+
+test "a stray tap misses the patch, and the shift goes on" {
+  tab = start_monday()
+  tab.key_down("space")
+  wait(200ms)
+  tab.key_up("space")
+  wait(500ms)
+  expect cue(tab) == "The brush missed the patch. Hold again."
+  make_join(tab)
+}
+
+test "with two holds at once, the brush waits for the second to end" {
+  tab = start_monday()
+  tab.key_down("space")
+  tab.finger_down(css("canvas"), 300.0, 300.0)
+  wait(1s)
+  tab.key_up("space")
+  expect cue(tab).starts_with("Keep holding.")
+  tab.finger_up()
+  expect cue(tab) == "The brush is down…"
+}
+
+test "an interrupted hold stops the press, and can be taken up again" {
+  tab = start_monday()
+  tab.finger_down(css("canvas"), 300.0, 300.0)
+  wait(1s)
+  match each("touch", "tab", "escape") {
+    "touch" => tab.cancel_touch()
+    "tab" => {
+      tab.hide()
+      tab.show()
+      tab.finger_up()
+    }
+    else => {
+      tab.press("escape")
+      tab.finger_up()
+    }
+  }
+
+  wait(20s)
+  expect tab.is_visible("Press stopped") and tab.is_visible("Hold to carry on")
+  expect cue(tab).starts_with("Keep holding.")
+  tab.key_down("space")
+  wait_for_green(tab)
+  tab.key_up("space")
+  wait_for_cue(tab, "The join held.")
+}
+
+test "the tap that ends a pause doesn't bring the brush down" {
+  tab = start_monday()
+  tab.click("Pause")
+  tab.click("Press to carry on")
+  expect not tab.is_visible("Press stopped") and cue(tab).starts_with("Wait.")
+}
+
+test "a shift can be given up, and another edition chosen" {
+  tab = start_monday()
+  tab.key_down("space")
+  tab.click("Pause")
+  tab.click("Give up this shift")
+  tab.key_up("space")
+  tab.click("Turf Times")
+  tab.click("Start the press")
+  expect tab.texts(css(".dateline")) == ["Wednesday's Turf Times"]
+  expect tab.is_visible("Hold to spin")
+}
+
+test "the demonstration behind the menu plays itself, and takes no input" {
+  tab = open_game()
+  tab.point_at(css("canvas"), 300.0, 300.0)
+  tab.pointer_down()
+  wait(1s)
+  expect cue(tab).starts_with("Wait.")
+  tab.pointer_up()
+  wait_for_cue(tab, "The join held.")
 }

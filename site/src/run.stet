@@ -25,6 +25,10 @@ pub fn Run.new(edition: Edition, seed: Int, is_demo: Bool = false) -> Run {
   Run { edition, shift: edition.deal(seed), is_demo }
 }
 
+pub fn Run.hold(edit self) { @shift.hold() }
+
+pub fn Run.release(edit self) { @shift.release() }
+
 pub fn Run.advance(edit self, seconds: F64) -> List<Event> {
   if @shift.is_over() { @seconds_since_end += seconds }
   speed = if @shift.stage is :last_roll { last_roll_speedup } else { 1.0 }

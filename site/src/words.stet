@@ -1,6 +1,55 @@
 // How the page puts the rules' numbers into words.
+import ./rules/edition { Edition }
+import ./rules/join { clean_slip }
+import ./rules/shift { Shift }
+import ./rules/spinner { full_pace }
+
+// The cue says to wait until the fresh roll would be up to speed with no more than this to spare.
+const comfortable_margin = 6000
 
 // Rounds down to a tenth of a meter.
 pub fn meters(millimeters: Int) -> Text { "{millimeters / 1000}.{millimeters / 100 % 10} m" }
 
 expect meters(0) == "0.0 m" and meters(12_399) == "12.3 m"
+
+pub fn day(edition: Edition) -> Text { edition.name[..1].upper_ascii() + edition.name[1..] }
+
+pub table briefing(edition: Edition) -> Str {
+  :monday    => "A slow press and stout paper. Nobody minds much if the Gazette is late."
+  :tuesday   => "The inner layers are creased. They tear sooner, so the green band narrows."
+  :wednesday => "These rolls are lopsided. The needle swings, so trust the color of the arc."
+  :thursday  => "Thin paper, with bands of creases. There's a smooth stretch between them."
+  :friday    => "A fast press, with lopsided rolls and creased cores."
+  :saturday  => "Flat out on the worst paper in the warehouse, with the whole town waiting."
+}
+
+// What the player should do now, or what has just happened.
+pub fn cue(shift: Shift) -> Text {
+  match shift.stage {
+    :ready => if shift.is_held { cue_while_held(shift) } else { cue_while_waiting(shift) }
+    :brushing(_) => "The brush is down…"
+    :settling(_, _) => "Stuck! Can the spring take it?"
+    :loading(_) => "The join held. Here comes the next roll."
+    :last_roll => "That was the last join. Let it run!"
+    :delivered => "The edition is out."
+    :torn(_) => "The web has torn!"
+    :ran_out => "The old roll has run out!"
+  }
+}
+
+fn cue_while_waiting(shift: Shift) -> Str {
+  if shift.spinner.pace > 0 { return "The brush missed the patch. Hold again." }
+  spare = shift.left_at_match()
+  if spare > comfortable_margin { return "Wait. What's left on the old roll will be wasted." }
+  if spare > 0 { "Hold to spin up the fresh roll, or wait if you dare." } else { "Hold now!" }
+}
+
+fn cue_while_held(shift: Shift) -> Str {
+  match shift.signal() {
+    some(:matched) if shift.spinner.pace < full_pace - 2 * clean_slip =>
+      "Nearly. A join would hold now, but it would smudge pages."
+    some(:matched) => "Let go while the pink patch is in the green arc."
+    some(:fast) => "Too fast! To slow down, let go just after the patch passes."
+    else => "Keep holding. The fresh roll is still too slow."
+  }
+}

@@ -7,7 +7,7 @@ import ../rules/shift { Shift, Signal }
 import ../rules/spinner { full_pace }
 import ../run { Run }
 
-const dial = at(fresh_spindle.x, 152.0)
+const dial = at(fresh_spindle.x, 144.0)
 const dial_radius = 56.0
 
 table color_of(signal: Signal) -> Str {

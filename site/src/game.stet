@@ -1,0 +1,71 @@
+// The state of the page: which edition is on the press, and who is holding the button.
+import ./rules/edition { Edition }
+import ./run { Run }
+
+pub type Phase = menu | playing | paused
+
+// A slow frame is cut short to this, so that the press never leaps ahead of the player.
+const longest_frame = 0.1
+const seconds_before_restart = 2.5
+
+pub var phase = Phase.menu
+pub var run = demo_of(:monday)
+
+// The keys and pointers that are down. The button is let go when the last of them is.
+var holders = Set<Text>()
+
+pub live is_running = @phase == :playing and not @run.shift.is_over()
+
+fn new_seed() -> Int { Random.below(1_000_000_000) }
+
+fn demo_of(edition: Edition) -> Run { Run(edition, new_seed(), is_demo: true) }
+
+pub fn show_menu(edition: Edition) {
+  @run = demo_of(edition)
+  @phase = :menu
+}
+
+pub fn start(edition: Edition) {
+  @run = Run(edition, new_seed())
+  @holders = Set<Text>()
+  @phase = :playing
+}
+
+pub fn advance(seconds: F64) {
+  if @phase == :paused { return }
+  _ = @run.advance(min(seconds, longest_frame))
+  if @run.seconds_since_end > seconds_before_restart { show_menu(@run.edition) }
+}
+
+pub fn press(holder: Str) {
+  if @phase == :paused {
+    @phase = :playing
+
+    // This press takes over a hold that the pause broke into. Otherwise it only ends the pause.
+    if not @run.shift.is_held { return }
+  }
+
+  if not @is_running { return }
+  @holders.add(holder)
+  @run.hold()
+}
+
+pub fn let_go(holder: Str) {
+  if not @holders.has(holder) { return }
+  @holders.swap_remove(holder)
+  if @holders.is_empty() { @run.release() }
+}
+
+// A hold that's interrupted mustn't bring the brush down, so the shift waits just as it is.
+pub fn pause() {
+  if not @is_running { return }
+  @phase = :paused
+  @holders = Set<Text>()
+}
+
+task pause_when_away {
+  loop {
+    await Window.wait_for(["blur", "visibilitychange"])
+    pause()
+  }
+}

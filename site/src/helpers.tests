@@ -1,0 +1,35 @@
+// Ways for a page test to play the game.
+import test_tabs { BrowserTab, becomes_true, css, open_tab, role, wait }
+
+// Ten frames a second is the fewest at which the press still keeps time.
+pub fn open_game() -> BrowserTab {
+  tab = open_tab("/")
+  tab.set_frame_rate(10)
+  tab
+}
+
+pub fn start_monday() -> BrowserTab {
+  tab = open_game()
+  tab.click("Start the press")
+  tab
+}
+
+pub fn cue(tab: BrowserTab) -> Text { tab.texts(css(".cue")).join("") }
+
+pub fn wait_for_cue(tab: BrowserTab, start: Str) {
+  expect becomes_true(15s, () => cue(tab).starts_with(start))
+}
+
+pub fn wait_for_green(tab: BrowserTab) {
+  expect becomes_true(5s, () => tab.count(css(".big-button.lit")) == 1)
+}
+
+// Follows the page's own cues through one change of roll.
+pub fn make_join(tab: BrowserTab) {
+  wait_for_cue(tab, "Hold to spin up")
+  tab.key_down("space")
+  wait(3500ms)
+  wait_for_green(tab)
+  tab.key_up("space")
+  wait_for_cue(tab, "Stuck!")
+}

@@ -1,0 +1,35 @@
+// What's shown between shifts.
+import ./game
+import ./rules/edition { Edition }
+import ./words
+
+pub view Briefing(edition: Edition) {
+  <section class="briefing">
+    <h2>"Change the roll. Don't stop the press."</h2>
+    <ol>
+      <li><b>"Wait"</b> " as long as you dare. Paper left on the old roll is wasted."</li>
+      <li>
+        <b>"Hold"</b> " Space, or the picture, to spin up the fresh roll. It takes four seconds."
+      </li>
+      <li><b>"Let go"</b> " near 100%, while the pink patch is in the green arc."</li>
+    </ol>
+    <p><b>"{words.day(edition)}. "</b> {words.briefing(edition)}</p>
+    <button class="primary" autofocus on.click={game.start(edition)}>"Start the press"</button>
+  </section>
+}
+
+pub view Week(chosen: Edition) {
+  <div class="week" role="group" aria-label="Editions">
+    for edition in Edition.all {
+      <button
+        class="plain"
+        aria-label={edition.title}
+        aria-pressed={edition == chosen}
+        on.click={game.show_menu(edition)}
+      >
+        <small>"{words.day(edition)} · {edition.joins} joins"</small>
+        <strong>{edition.title}</strong>
+      </button>
+    }
+  </div>
+}

@@ -1,0 +1,65 @@
+// The canvas, and the words that lie over it.
+import browser
+import ./game
+import ./picture/scene
+import ./words
+
+// More pixels than this to a CSS pixel would cost frames, and look no sharper.
+const sharpest = 2.0
+
+fn animate(canvas: HTMLCanvasElement) {
+  pen = canvas.get_context("2d") else return
+  var last_frame = await Window.next_frame()
+  loop {
+    now = await Window.next_frame()
+    game.advance((now - last_frame) / 1000.0)
+    last_frame = now
+    fit(canvas)
+    scene.draw(pen, game.run)
+  }
+}
+
+fn fit(canvas: HTMLCanvasElement) {
+  ratio = min(window.device_pixel_ratio, sharpest)
+  width = (F64(canvas.client_width) * ratio).to_int_clamped(1, 8000)
+  height = (F64(canvas.client_height) * ratio).to_int_clamped(1, 8000)
+  if canvas.width != width { canvas.width = width }
+  if canvas.height != height { canvas.height = height }
+}
+
+// Something that works the press while it's held down.
+pub view Holdable(children: view(), ...div) {
+  <div
+    on.pointerdown={if event.button == 0 { game.press("pointer {event.id}") }}
+    // Listening for moves makes the element follow a pointer that slides off it.
+    on.pointermove={}
+    on.pointerup={game.let_go("pointer {event.id}")}
+    on.pointercancel={game.pause()}
+    on.contextmenu={if game.phase != :menu { event.prevent_default() }}
+    class.holdable={game.phase != :menu}
+    ...
+  >
+    children()
+  </div>
+}
+
+pub view Stage() {
+  <div class="stage">
+    <Holdable>
+      <canvas
+        role="img"
+        aria-label="A printing press, with an old roll running and a fresh one beside it"
+        on.mount={await animate(element)}
+      ></canvas>
+    </Holdable>
+    <p class="cue" role="status" aria-live={if game.phase == :menu { "off" } else { "polite" }}>
+      {words.cue(game.run.shift)}
+    </p>
+    if game.phase == :paused {
+      <div class="paused">
+        <h2>"Press stopped"</h2>
+        <button on.click={game.show_menu(game.run.edition)}>"Give up this shift"</button>
+      </div>
+    }
+  </div>
+}
