@@ -128,6 +128,21 @@ canvas { display: block; width: 100%; aspect-ratio: 1200 / 620; border-radius: 6
 .desk { grid-area: desk; display: grid; grid-template-columns: auto 1fr 250px; align-items: center; gap: 12px 32px }
 .button-well { grid-column: -2; padding-bottom: 6px }
 
+.count { min-width: 12.5em; font-variant-numeric: tabular-nums }
+.count strong { display: inline-block; min-width: 3ch; text-align: end; font-size: 2.6rem; line-height: 1 }
+.targets { color: var(--faded-ink) }
+
+.account { display: grid; gap: 6px; font-variant-numeric: tabular-nums }
+.account .printed { --shade: var(--ink) }
+.account .wasted { --shade: var(--patch) }
+.account .remaining { --shade: #a8966a }
+.account .bar { display: flex; height: 14px; overflow: hidden; border-radius: 3px }
+.account .bar span { background: var(--shade) }
+.account dl { display: grid; grid-template-columns: repeat(4, 1fr); gap: 8px; margin: 0 }
+.account dl > div { display: block; padding-left: 7px; border-left: 4px solid var(--shade, transparent) }
+.account dt { margin: 0; color: var(--faded-ink); font-size: 0.8rem; white-space: nowrap }
+.account dd { margin: 0; font-weight: 700; white-space: nowrap }
+
 .big-button {
   display: grid;
   place-content: center;

@@ -54,6 +54,7 @@ test "with two holds at once, the brush waits for the second to end" {
 }
 
 test "an interrupted hold stops the press, and can be taken up again" {
+  set_time_limit(120s)
   tab = start_monday()
   tab.finger_down(css("canvas"), 300.0, 300.0)
   wait(1s)

@@ -1,11 +1,46 @@
 // The figures and the button that sit under the press during a shift.
 import ./game
+import ./rules/edition { Edition }
+import ./rules/ledger { Ledger }
 import ./stage { Holdable }
+import ./words
 
 pub view Desk() {
   <div class="desk">
+    <div class="count">
+      <p><strong>{game.run.shift.paper.web.copies}</strong> " good copies"</p>
+      <Targets edition={game.run.edition}/>
+    </div>
+    <Account ledger={Ledger.of(game.run.shift.paper)}/>
     <Holdable class="button-well"><BigButton/></Holdable>
   </div>
+}
+
+pub view Targets(edition: Edition) {
+  (two, three) = edition.targets()
+
+  <small class="targets">"★★ at {two} · ★★★ at {three}"</small>
+}
+
+// Where the paper has gone, as a bar and as a sum.
+pub view Account(ledger: Ledger) {
+  <div class="account">
+    <div class="bar" aria-hidden="true">
+      <span class="printed" style.flex-grow={ledger.printed}></span>
+      <span class="wasted" style.flex-grow={ledger.wasted}></span>
+      <span class="remaining" style.flex-grow={ledger.remaining}></span>
+    </div>
+    <dl>
+      <Amount class="printed" name="Printed" tenths={ledger.printed}/>
+      <Amount class="wasted" name="+ Wasted" tenths={ledger.wasted}/>
+      <Amount class="remaining" name="+ Remaining" tenths={ledger.remaining}/>
+      <Amount name="= Supplied" tenths={ledger.supplied}/>
+    </dl>
+  </div>
+}
+
+view Amount(name: Str, tenths: Int, ...div) {
+  <div ...><dt>{name}</dt><dd>{words.tenths_as_meters(tenths)}</dd></div>
 }
 
 view BigButton() {

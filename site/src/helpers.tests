@@ -33,3 +33,8 @@ pub fn make_join(tab: BrowserTab) {
   tab.key_up("space")
   wait_for_cue(tab, "Stuck!")
 }
+
+// The printed, wasted, remaining and supplied paper that a part of the page shows.
+pub fn account(tab: BrowserTab, within: Str) -> List<Text> {
+  tab.texts(css("{within} .account dd"))
+}

@@ -1,5 +1,5 @@
 // How the page puts the rules' numbers into words.
-import ./rules/edition { Edition }
+import ./rules/edition { Edition, Stars }
 import ./rules/join { clean_slip }
 import ./rules/shift { Shift }
 import ./rules/spinner { full_pace }
@@ -8,9 +8,13 @@ import ./rules/spinner { full_pace }
 const comfortable_margin = 6000
 
 // Rounds down to a tenth of a meter.
-pub fn meters(millimeters: Int) -> Text { "{millimeters / 1000}.{millimeters / 100 % 10} m" }
+pub fn meters(millimeters: Int) -> Text { tenths_as_meters(millimeters / 100) }
+
+pub fn tenths_as_meters(tenths: Int) -> Text { "{tenths / 10}.{tenths % 10} m" }
 
 expect meters(0) == "0.0 m" and meters(12_399) == "12.3 m"
+
+pub fn stars(count: Stars) -> Text { "★".repeat(count) + "☆".repeat(3 - count) }
 
 pub fn day(edition: Edition) -> Text { edition.name[..1].upper_ascii() + edition.name[1..] }
 

@@ -1,5 +1,6 @@
 // Draws one frame.
 import browser
+import ./delivery
 import ./gauges
 import ./ink { Pen }
 import ./layout
@@ -21,6 +22,7 @@ pub fn draw(pen: Pen, run: Run) {
   pen.set_transform(scale, 0, 0, scale, 0, 0)
   room.draw(pen)
   draw_machine(pen, run)
+  delivery.draw(pen, run)
   room.draw_floor(pen)
   gauges.draw(pen, run)
   strip.draw(pen, run.shift)

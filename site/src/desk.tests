@@ -1,0 +1,25 @@
+import test_tabs { css, wait }
+import ./helpers { account, start_monday, wait_for_cue }
+
+with test_tabs
+
+// Monday's first roll has 42.4 m, of which 6.4 m is in the press when the tail comes off the core.
+test "a roll that runs out leaves 90 copies, and wastes what was in the press" {
+  tab = start_monday()
+  expect account(tab, ".desk") == ["0.0 m", "0.0 m", "114.4 m", "114.4 m"]
+  expect tab.texts(css(".desk .targets")) == ["★★ at 246 · ★★★ at 266"]
+  wait_for_cue(tab, "The old roll has run out!")
+  expect tab.texts(css(".count p")) == ["90 good copies"]
+  expect account(tab, ".desk") == ["36.0 m", "6.4 m", "72.0 m", "114.4 m"]
+
+  whole = tab.bounding_box(css(".desk .bar")).width
+  expect tab.bounding_box(css(".desk .bar .printed")).width.is_near(whole * 36.0 / 114.4, 1.0)
+  expect tab.bounding_box(css(".desk .bar .wasted")).width.is_near(whole * 6.4 / 114.4, 1.0)
+}
+
+test "a missed brush costs the pages that it scuffed" {
+  tab = start_monday()
+  tab.press("space")
+  wait(3s)
+  expect ["0.4 m", "0.8 m"].has(account(tab, ".desk")[1])
+}
