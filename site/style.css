@@ -56,6 +56,15 @@ h1 { font: 900 2.5rem / 1.3 var(--font-heading); letter-spacing: -0.02em }
 .stage { grid-area: stage; position: relative; container-type: inline-size }
 canvas { display: block; width: 100%; aspect-ratio: 1200 / 620; border-radius: 6px; background: #101a2c }
 
+@media (prefers-reduced-motion: no-preference) {
+  .wrecked { animation: shudder 90ms 5 }
+}
+
+@keyframes shudder {
+  25% { translate: -5px 3px }
+  75% { translate: 5px -3px }
+}
+
 .cue {
   position: absolute;
   inset: auto 0 0;

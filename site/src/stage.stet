@@ -44,7 +44,7 @@ pub view Holdable(children: view(), ...div) {
 }
 
 pub view Stage() {
-  <div class="stage">
+  <div class="stage" class.wrecked={game.run.shift.is_wrecked()}>
     <Holdable>
       <canvas
         role="img"

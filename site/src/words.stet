@@ -1,11 +1,12 @@
 // How the page puts the rules' numbers into words.
 import ./rules/edition { Edition, Stars }
-import ./rules/join { clean_slip }
+import ./rules/join { Join, clean_slip }
 import ./rules/shift { Shift }
 import ./rules/spinner { full_pace }
 
 // The cue says to wait until the fresh roll would be up to speed with no more than this to spare.
 const comfortable_margin = 6000
+const daring_stub = 2000
 
 // Rounds down to a tenth of a meter.
 pub fn meters(millimeters: Int) -> Text { tenths_as_meters(millimeters / 100) }
@@ -13,6 +14,15 @@ pub fn meters(millimeters: Int) -> Text { tenths_as_meters(millimeters / 100) }
 pub fn tenths_as_meters(tenths: Int) -> Text { "{tenths / 10}.{tenths % 10} m" }
 
 expect meters(0) == "0.0 m" and meters(12_399) == "12.3 m"
+
+pub fn verdict(join: Join) -> Str {
+  is_daring = join.stub < daring_stub
+  if join.is_clean() {
+    if is_daring { "Masterly" } else { "Clean" }
+  } else {
+    if is_daring { "Close shave" } else { "Rough" }
+  }
+}
 
 pub fn stars(count: Stars) -> Text { "★".repeat(count) + "☆".repeat(3 - count) }
 

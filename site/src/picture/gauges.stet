@@ -2,6 +2,7 @@
 import browser
 import ./ink { Pen, at }
 import ./layout { fresh_spindle, full_radius, in_turns }
+import ../rules/dancer { Band }
 import ../rules/join { clean_slip }
 import ../rules/shift { Shift, Signal }
 import ../rules/spinner { full_pace }
@@ -39,11 +40,15 @@ fn draw_dial(pen: Pen, shift: Shift) {
   ink.disc(pen, dial, dial_radius, ink.panel)
   ink.arc(pen, dial, dial_radius - 11.0, -0.37, 0.37, 12.0, "#26364f")
 
+  // After a join the needle stays where it was, so that the player can see how they did.
   var pace = 0
+  if shift.stage is :settling(join, _) | :torn(join) {
+    draw_band(pen, dancer.safe_band(join.strength, join.bulge))
+    pace = full_pace - join.slip
+  }
+
   if shift.signal() is some(signal) and shift.paper.fresh_roll() is some(fresh) {
-    band = shift.safe_band(fresh)
-    draw_range(pen, band.slowest, band.fastest, "#1f9459")
-    draw_range(pen, max(band.slowest, full_pace - clean_slip), full_pace + clean_slip, "#a9ffd0")
+    draw_band(pen, shift.safe_band(fresh))
     ink.label(pen, word_for(signal), dial.moved(0.0, 41.0), 13, color_of(signal))
     pace = shift.spinner.surface_pace(fresh, shift.spinner.angle)
   }
@@ -53,6 +58,12 @@ fn draw_dial(pen: Pen, shift: Shift) {
   tip = dial.toward(turns, dial_radius - 1.0)
   ink.polygon(pen, [tip, dial.toward(turns + 0.25, 4.5), dial.toward(turns - 0.25, 4.5)], "#ffffff")
   ink.disc(pen, dial, 6.0, ink.brass)
+}
+
+// The pale middle of the band is where a join smudges nothing.
+fn draw_band(pen: Pen, band: Band) {
+  draw_range(pen, band.slowest, band.fastest, "#1f9459")
+  draw_range(pen, max(band.slowest, full_pace - clean_slip), full_pace + clean_slip, "#a9ffd0")
 }
 
 fn draw_range(pen: Pen, slowest: Int, fastest: Int, color: Str) {

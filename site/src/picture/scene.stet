@@ -5,8 +5,10 @@ import ./gauges
 import ./ink { Pen }
 import ./layout
 import ./reels
+import ./ribbons
 import ./rollers
 import ./room
+import ./send_off
 import ./sheet { Sheet }
 import ./strip
 import ../run { Run }
@@ -23,9 +25,11 @@ pub fn draw(pen: Pen, run: Run) {
   room.draw(pen)
   draw_machine(pen, run)
   delivery.draw(pen, run)
-  room.draw_floor(pen)
   gauges.draw(pen, run)
   strip.draw(pen, run.shift)
+  send_off.draw(pen, run)
+  if run.shift.is_wrecked() { ribbons.draw(pen, run.seconds_since_end) }
+  room.draw_floor(pen)
 }
 
 fn at_depth(pen: Pen, depth: F64, paint: fn()) {
@@ -42,10 +46,12 @@ fn draw_machine(pen: Pen, run: Run) {
   })
 
   (running, fresh) = (layout.running_reel(run), layout.fresh_reel(run))
+  stub = send_off.falling_stub(run)
   (sheet, all_rollers) = (Sheet(run), rollers.all(run))
   for slice in reverse 0..=slices {
     depth = F64(slice) / F64(slices)
     at_depth(pen, depth, () => {
+      if stub is some(reel) { reels.draw_slice(pen, reel, false) }
       reels.draw_slice(pen, running, false)
       if fresh is some(reel) { reels.draw_slice(pen, reel, true) }
       for roller in all_rollers { roller.draw_slice(pen) }
@@ -53,6 +59,7 @@ fn draw_machine(pen: Pen, run: Run) {
     })
   }
 
+  if stub is some(reel) { reels.draw_face(pen, reel, false) }
   reels.draw_face(pen, running, false)
   if fresh is some(reel) { reels.draw_face(pen, reel, true) }
   for roller in all_rollers { roller.draw_face(pen, run) }

@@ -28,15 +28,20 @@ pub fn Sheet.new(run: Run) -> Sheet {
     marks.push(mark(run, Span { from: join, to: join + join_length }, ink.patch))
   }
 
-  // The tail of a roll that has run out whips through to the folder.
-  tail = from_folder(run, paper.web.length) - 2500.0 * run.seconds_since_end
   Sheet {
     path: thread(pulleys(run)),
     printed_path: thread(pulleys(run)[..2] + [pin(inked_from, layout.web_height)]),
     marks: marks.filter(mark => mark.to > 0.0),
-    end: if paper.left == 0 { tail } else if run.shift.is_over() { 0.0 } else { far },
+    end: loose_end(run) else far,
     travel: run.travel() * pixels_a_millimeter,
   }
+}
+
+// The end of a web that has torn or run out whips through to the folder.
+fn loose_end(run: Run) -> F64? {
+  paper = run.shift.paper
+  if paper.left > 0 and not run.shift.is_over() { return none }
+  from_folder(run, paper.web.length) - 2500.0 * run.seconds_since_end
 }
 
 fn from_folder(run: Run, place: Int) -> F64 {

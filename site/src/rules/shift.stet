@@ -65,6 +65,8 @@ pub fn Shift.new(stride: Stride, take rolls: List<Roll>) -> Shift {
 
 pub fn Shift.is_over(self) -> Bool { @stage is :delivered | :torn(_) | :ran_out }
 
+pub fn Shift.is_wrecked(self) -> Bool { @stage is :torn(_) | :ran_out }
+
 // Whether a fresh roll is on the spindle, waiting to be joined.
 pub fn Shift.is_armed(self) -> Bool { @stage is :ready | :brushing(_) }
 

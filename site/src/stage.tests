@@ -1,0 +1,59 @@
+// These read the drawing back, a pixel at a time.
+import test_tabs { BrowserTab, css, wait }
+import ./helpers { start_monday, wait_for_cue, wait_for_green }
+import ./picture/ink
+import ./picture/room
+
+with test_tabs
+
+// The color at a place in the picture, written as it is in ink.stet.
+fn color(tab: BrowserTab, x: F64, y: F64) -> Text {
+  scale = tab.bounding_box(css("canvas")).height / room.height
+  pixel = tab.color_at(css("canvas"), x * scale, y * scale)
+  "#{pixel.r.hex(2)}{pixel.g.hex(2)}{pixel.b.hex(2)}"
+}
+
+// The arc has a radius of 110 around the fresh roll's spindle, which is at (368, 403).
+fn arc_color(tab: BrowserTab) -> Text { color(tab, 290.5, 325.5) }
+
+test "the arc is amber, then green and then red as the roll speeds up" {
+  tab = start_monday()
+  tab.key_down("space")
+  wait(1s)
+  expect arc_color(tab) == ink.caution
+  wait(3s)
+  expect arc_color(tab) == ink.safe
+  wait(3500ms)
+  expect arc_color(tab) == ink.danger
+}
+
+test "the patch is drawn in the arc whenever the button lights up" {
+  tab = start_monday()
+  tab.key_down("space")
+  wait_for_green(tab)
+  places = List.filled_by(13, step => ink.at(368.0, 403.0).toward(0.04 - F64(step) / 30.0, 82.0))
+  expect places.any(place => color(tab, place.x, place.y) == ink.patch)
+}
+
+// The strip shows 28.8 m in 620 pixels, and ends at 650. After five seconds the roll has 18 m left,
+// which starts at 262. Spinning up takes 14.2 m, so the flag stands at 344.
+test "the strip shows the paper that's left, and where the fresh roll would be up to speed" {
+  tab = start_monday()
+  wait(5s)
+  expect [230.0, 300.0, 640.0].map(x => color(tab, x, 50.0)) == ["#26364f", ink.paper, ink.paper]
+  expect color(tab, 344.0, 50.0) == ink.safe
+  wait(1500ms)
+  expect color(tab, 344.0, 50.0) == ink.danger
+}
+
+fn pale_places_on_the_floor(tab: BrowserTab) -> Int {
+  List.filled_by(20, step => color(tab, 20.0 + 8.0 * F64(step), 560.0)).count(seen => seen > "#80")
+}
+
+test "a break fills the room with ribbons" {
+  tab = start_monday()
+  expect pale_places_on_the_floor(tab) == 0
+  wait_for_cue(tab, "The old roll has run out!")
+  wait(2s)
+  expect pale_places_on_the_floor(tab) >= 5
+}
