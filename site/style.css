@@ -169,6 +169,41 @@ canvas { display: block; width: 100%; aspect-ratio: 1200 / 620; border-radius: 6
 .big-button.held { translate: 0 5px; box-shadow: 0 1px 0 #7c123d }
 .big-button.lit { background: #3ddc84; color: var(--ink) }
 
+/* The report */
+
+dialog.report {
+  display: grid;
+  grid-template-columns: minmax(0, 1fr);
+  gap: 12px;
+  width: min(100% - 16px, 560px);
+  max-width: none;
+  padding: 16px 24px 20px;
+  border-radius: 2px;
+  background: var(--bright-paper);
+  color: var(--ink);
+}
+
+dialog.report::backdrop { background: rgb(8 12 22 / 0.25); backdrop-filter: none }
+dialog.report > * { margin: 0 }
+.report .nameplate { border-bottom: 4px double; font: italic 700 1.6rem / 1.5 var(--font-heading); text-align: center }
+.report h2 { font-size: clamp(1.8rem, 8vw, 2.9rem); font-weight: 900; line-height: 1; text-align: center; text-transform: uppercase; text-wrap: balance }
+.report .rating { display: grid; justify-items: center }
+.report .stars { color: #b97f0f; font-size: 2.4rem; line-height: 1 }
+.report .lead { font: 1.1rem / 1.35 var(--font-heading) }
+.report tr { --row-background: var(--bright-paper) }
+.report table :is(th, td) { height: auto; padding: 4px 6px; background: none; white-space: nowrap }
+.report footer { display: flex; flex-wrap: wrap; justify-content: end; gap: 8px }
+
+@media (prefers-reduced-motion: no-preference) {
+  dialog.report { animation: hot-off-the-press 500ms ease-out }
+}
+
+/* Its buttons take no clicks until it has stopped spinning. */
+@keyframes hot-off-the-press {
+  from { scale: 0.1; rotate: -360deg; pointer-events: none }
+  to { pointer-events: none }
+}
+
 @media (max-width: 960px) {
   .briefing { grid-area: briefing; width: auto; margin: 0; box-shadow: none }
   main:has(.briefing) { grid-template-areas: "header" "stage" "briefing" "desk" }
@@ -185,6 +220,7 @@ canvas { display: block; width: 100%; aspect-ratio: 1200 / 620; border-radius: 6
   .briefing h2 { font-size: 1.25rem }
   .briefing button { order: -1 }
   .week { grid-template-columns: repeat(2, 1fr) }
+  dialog.report { padding-inline: 12px }
   .desk { grid-template-columns: 1fr }
   .button-well { order: -1 }
 }

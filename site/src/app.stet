@@ -3,11 +3,12 @@ import icons { Icon }
 import ./desk { Desk }
 import ./game
 import ./menu { Briefing, Week }
+import ./report { Report }
 import ./stage { Stage }
 import ./words
 
 fn key_down(event: KeyEvent) {
-  if game.phase == :menu { return }
+  if not game.is_on_shift { return }
   if event.key == "Escape" { game.pause() }
   if event.key == " " {
     event.prevent_default()
@@ -17,7 +18,7 @@ fn key_down(event: KeyEvent) {
 
 fn key_up(event: KeyEvent) {
   // Some browsers would otherwise click whichever button has the focus.
-  if event.key == " " and game.phase != :menu { event.prevent_default() }
+  if event.key == " " and game.is_on_shift { event.prevent_default() }
   game.let_go(event.key)
 }
 
@@ -43,5 +44,6 @@ view Page() {
     } else {
       <Desk/>
     }
+    if game.phase == :report { <Report edition={@edition} shift={game.run.shift}/> }
   </main>
 }

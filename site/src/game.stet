@@ -2,11 +2,13 @@
 import ./rules/edition { Edition }
 import ./run { Run }
 
-pub type Phase = menu | playing | paused
+pub type Phase = menu | playing | paused | report
 
 // A slow frame is cut short to this, so that the press never leaps ahead of the player.
 const longest_frame = 0.1
-const seconds_before_restart = 2.5
+
+// The end of a shift is left on show for this long, before the report or the next demonstration.
+const closing_seconds = 2.5
 
 pub var phase = Phase.menu
 pub var run = demo_of(:monday)
@@ -14,6 +16,7 @@ pub var run = demo_of(:monday)
 // The keys and pointers that are down. The button is let go when the last of them is.
 var holders = Set<Text>()
 
+pub live is_on_shift = @phase is :playing | :paused
 pub live is_running = @phase == :playing and not @run.shift.is_over()
 
 fn new_seed() -> Int { Random.below(1_000_000_000) }
@@ -34,7 +37,8 @@ pub fn start(edition: Edition) {
 pub fn advance(seconds: F64) {
   if @phase == :paused { return }
   _ = @run.advance(min(seconds, longest_frame))
-  if @run.seconds_since_end > seconds_before_restart { show_menu(@run.edition) }
+  if @run.seconds_since_end < closing_seconds { return }
+  if @phase == :menu { show_menu(@run.edition) } else { @phase = :report }
 }
 
 pub fn press(holder: Str) {

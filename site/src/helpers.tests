@@ -1,10 +1,12 @@
 // Ways for a page test to play the game.
-import test_tabs { BrowserTab, becomes_true, css, open_tab, role, wait }
+import test_tabs { BrowserTab, becomes_true, css, open_tab, wait }
 
-// Ten frames a second is the fewest at which the press still keeps time.
+// Ten frames a second is the fewest at which the press still keeps time. Reduced motion keeps
+// the report from spinning in, which it does in real time and not in the test's.
 pub fn open_game() -> BrowserTab {
   tab = open_tab("/")
   tab.set_frame_rate(10)
+  tab.set_reduced_motion(true)
   tab
 }
 
@@ -37,4 +39,19 @@ pub fn make_join(tab: BrowserTab) {
 // The printed, wasted, remaining and supplied paper that a part of the page shows.
 pub fn account(tab: BrowserTab, within: Str) -> List<Text> {
   tab.texts(css("{within} .account dd"))
+}
+
+pub fn wait_for_report(tab: BrowserTab) {
+  expect becomes_true(20s, () => tab.count(css("dialog")) == 1)
+}
+
+pub fn print_monday(tab: BrowserTab) {
+  for _ in 0..2 { make_join(tab) }
+  wait_for_report(tab)
+}
+
+// Each run of digits in the first match, so that "12.3 m" gives 12 and 3.
+pub fn numbers_in(tab: BrowserTab, selector: Str) -> List<Int> {
+  spaced = tab.texts(css(selector))[0].bytes.map(byte => if byte.is_digit() { byte } else { ' ' })
+  spaced.utf8_lossy().split(' ').list().filter_map(word => word.to_int())
 }

@@ -35,8 +35,8 @@ pub view Holdable(children: view(), ...div) {
     on.pointermove={}
     on.pointerup={game.let_go("pointer {event.id}")}
     on.pointercancel={game.pause()}
-    on.contextmenu={if game.phase != :menu { event.prevent_default() }}
-    class.holdable={game.phase != :menu}
+    on.contextmenu={if game.is_on_shift { event.prevent_default() }}
+    class.holdable={game.is_on_shift}
     ...
   >
     children()

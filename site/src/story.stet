@@ -1,0 +1,62 @@
+// What the morning paper says about a shift that has ended.
+import fields
+import ./rules/join { Join }
+import ./rules/shift { Shift }
+import ./rules/spinner { full_pace }
+import ./words
+
+pub data JoinRow { number: Int, speed: Text, pull: Text, stub: Text, verdict: Text }
+pub JoinRow is fields.Fields
+
+pub fn headline(shift: Shift) -> Text {
+  if shift.is_wrecked() { return "Pressroom buried in ribbons" }
+  "{shift.paper.web.copies} copies hit the street"
+}
+
+pub fn lead(shift: Shift) -> Text {
+  saved = "Only {shift.paper.web.copies.with_noun("copy", "copies")} got out."
+  match shift.stage {
+    :torn(join) => "{cause_of_tear(join)} {saved}"
+    :ran_out => "Roll {shift.paper.current + 1} ran out before a patch met the web. {saved}"
+    else => losses(shift)
+  }
+}
+
+fn cause_of_tear(join: Join) -> Text {
+  (fault, jerk) = if join.slip > 0 {
+    ("slow", "It dragged on the spring")
+  } else {
+    ("fast", "The web went slack and was snatched back")
+  }
+
+  paper = if join.is_creased { "creased paper" } else { "paper" }
+  "The fresh roll was too {fault}, at {speed(join)}. {jerk}, and the {paper} gave way."
+}
+
+fn losses(shift: Shift) -> Text {
+  pages = shift.paper.web.pages
+  joined = pages.count(page => page == :joined).with_noun("joined page", "joined pages")
+  smudged = pages.count(page => page == :smudged).with_noun("smudged page", "smudged pages")
+  stubs = words.meters(shift.paper.stubs)
+  "Every join held. The night cost {stubs} left on the cores, {joined} and {smudged}."
+}
+
+fn speed(join: Join) -> Text { "{(F64(full_pace - join.slip) / 100.0).to_fixed(1)}%" }
+
+// The joins that held, and then the one that tore, if one did.
+pub fn join_rows(shift: Shift) -> List<JoinRow> {
+  var rows = List<JoinRow>()
+  for join in shift.joins { rows.push(row(rows.size + 1, join, words.verdict(join))) }
+  if shift.stage is :torn(join) { rows.push(row(rows.size + 1, join, "Torn")) }
+  rows
+}
+
+fn row(number: Int, join: Join, verdict: Str) -> JoinRow {
+  JoinRow {
+    number,
+    speed: speed(join),
+    pull: "{join.peak} of {join.strength} N",
+    stub: words.meters(join.stub),
+    verdict,
+  }
+}

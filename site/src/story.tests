@@ -1,0 +1,25 @@
+test "a join's row gives its speed, its pull and its stub" {
+  join = Join { slip: -380, strength: 675, is_creased: true, bulge: 0, stub: 1290, peak: 533 }
+  expect row(2, join, words.verdict(join)) == JoinRow {
+    number: 2,
+    speed: "103.8%",
+    pull: "533 of 675 N",
+    stub: "1.2 m",
+    verdict: "Close shave",
+  }
+}
+
+test "the story says why the web tore" {
+  join = Join { slip: 700, strength: 675, is_creased: true, bulge: 0, stub: 0 }
+  expect cause_of_tear(join)
+    == "The fresh roll was too slow, at 93.0%. It dragged on the spring, and the creased paper gave way."
+  expect cause_of_tear(Join { ..join, slip: -2000, is_creased: false })
+    == "The fresh roll was too fast, at 120.0%. The web went slack and was snatched back, and the paper gave way."
+}
+
+test "a verdict goes by the match and by the stub" {
+  join = Join { slip: 0, strength: 900, is_creased: false, bulge: 0, stub: 0 }
+  cases = [(250, 1999), (-250, 2000), (251, 1999), (-251, 2000)]
+  expect cases.map(((slip, stub)) => "{words.verdict(Join { ..join, slip, stub })}")
+    == ["Masterly", "Clean", "Close shave", "Rough"]
+}
