@@ -130,6 +130,8 @@ canvas { display: block; width: 100%; aspect-ratio: 1200 / 620; border-radius: 6
 .week button:hover { background: var(--bright-paper) }
 .week button[aria-pressed="true"] { background: var(--ink); color: var(--bright-paper) }
 .week small { color: inherit; opacity: 0.8 }
+.week .stars { color: #b97f0f; font-size: 1.15rem; line-height: 1 }
+.week [aria-pressed="true"] .stars { color: #f2c230 }
 .week strong { font: 700 1.1rem / 1.2 var(--font-heading) }
 
 /* The desk */

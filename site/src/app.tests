@@ -93,7 +93,7 @@ test "a shift can be given up, and another edition chosen" {
   tab.click("Pause")
   tab.click("Give up this shift")
   tab.key_up("space")
-  tab.click("Turf Times")
+  tab.click(css(".week button", showing: "Turf Times"))
   tab.click("Start the press")
   expect tab.texts(css(".dateline")) == ["Wednesday's Turf Times"]
   expect tab.is_visible("Hold to spin")

@@ -1,4 +1,5 @@
 // The state of the page: which edition is on the press, and who is holding the button.
+import ./records
 import ./rules/edition { Edition }
 import ./run { Run }
 
@@ -11,7 +12,10 @@ const longest_frame = 0.1
 const closing_seconds = 2.5
 
 pub var phase = Phase.menu
-pub var run = demo_of(:monday)
+pub var run = demo_of(records.first_undelivered() else :saturday)
+
+// The edition's record as it stood before this shift was entered.
+pub var best_before: Int? = none
 
 // The keys and pointers that are down. The button is let go when the last of them is.
 var holders = Set<Text>()
@@ -36,9 +40,15 @@ pub fn start(edition: Edition) {
 
 pub fn advance(seconds: F64) {
   if @phase == :paused { return }
-  _ = @run.advance(min(seconds, longest_frame))
+  events = @run.advance(min(seconds, longest_frame))
+  if @phase == :playing and events.has(:ended) { enter_result() }
   if @run.seconds_since_end < closing_seconds { return }
   if @phase == :menu { show_menu(@run.edition) } else { @phase = :report }
+}
+
+fn enter_result() {
+  @best_before = records.best(@run.edition)
+  if @run.shift.stage is :delivered { records.enter(@run.edition, @run.shift.paper.web.copies) }
 }
 
 pub fn press(holder: Str) {

@@ -1,5 +1,6 @@
 // What's shown between shifts.
 import ./game
+import ./records
 import ./rules/edition { Edition }
 import ./words
 
@@ -21,15 +22,20 @@ pub view Briefing(edition: Edition) {
 pub view Week(chosen: Edition) {
   <div class="week" role="group" aria-label="Editions">
     for edition in Edition.all {
-      <button
-        class="plain"
-        aria-label={edition.title}
-        aria-pressed={edition == chosen}
-        on.click={game.show_menu(edition)}
-      >
+      <button class="plain" aria-pressed={edition == chosen} on.click={game.show_menu(edition)}>
         <small>"{words.day(edition)} · {edition.joins} joins"</small>
         <strong>{edition.title}</strong>
+        <Record edition={edition}/>
       </button>
     }
   </div>
+}
+
+view Record(edition: Edition) {
+  stars = records.stars(edition)
+
+  <span class="record">
+    <span class="stars" role="img" aria-label="{stars} of 3 stars">{words.stars(stars)}</span>
+    if records.best(edition) is some(copies) { <small>" best {copies}"</small> }
+  </span>
 }

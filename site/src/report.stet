@@ -24,6 +24,9 @@ pub view Report(edition: Edition, shift: Shift) {
       <p class="rating">
         <span class="stars" role="img" aria-label="{stars} of 3 stars">{words.stars(stars)}</span>
         <Targets edition={edition}/>
+        if game.best_before is some(best) {
+          <b>{story.against_record(shift.paper.web.copies, best)}</b>
+        }
       </p>
     }
     <p class="lead">{story.lead(shift)}</p>

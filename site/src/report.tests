@@ -58,6 +58,7 @@ test "after a roll runs out, the same edition can be run again from the start" {
 }
 
 test "a key that's held through the end doesn't dismiss the report" {
+  set_time_limit(120s)
   key = each("space", "enter")
   tab = start_monday()
   tab.key_down(key)

@@ -41,6 +41,11 @@ fn losses(shift: Shift) -> Text {
   "Every join held. The night cost {stubs} left on the cores, {joined} and {smudged}."
 }
 
+pub fn against_record(copies: Int, best: Int) -> Text {
+  if copies > best { return "A new record, up from {best}!" }
+  if copies == best { "That equals your record." } else { "Your record is {best}." }
+}
+
 fn speed(join: Join) -> Text { "{(F64(full_pace - join.slip) / 100.0).to_fixed(1)}%" }
 
 // The joins that held, and then the one that tore, if one did.

@@ -23,3 +23,8 @@ test "a verdict goes by the match and by the stub" {
   expect cases.map(((slip, stub)) => "{words.verdict(Join { ..join, slip, stub })}")
     == ["Masterly", "Clean", "Close shave", "Rough"]
 }
+
+test "a tie isn't a new record" {
+  expect [249, 250, 251].map(copies => against_record(copies, 250))
+    == ["Your record is 250.", "That equals your record.", "A new record, up from 250!"]
+}

@@ -1,0 +1,59 @@
+import test_tabs { BrowserTab, css, wait }
+import ./helpers {
+  numbers_in, open_game, print_monday, start_monday, wait_for_cue, wait_for_report,
+}
+
+with test_tabs
+
+fn open_with_saved(text: Str) -> BrowserTab {
+  tab = open_game()
+  tab.store(:local, "flying-splice.records", text)
+  tab.reload()
+  tab
+}
+
+fn shown(tab: BrowserTab) -> List<Text> { tab.texts(css(".record")) }
+
+test "a delivered edition is remembered, and the page then opens on the next" {
+  set_time_limit(120s)
+  tab = start_monday()
+  print_monday(tab)
+  copies = numbers_in(tab, "dialog h2")[0]
+  tab.reload()
+  expect shown(tab)[..2] == ["★★☆ best {copies}", "☆☆☆"]
+  expect tab.texts(css(".dateline")) == ["Tuesday's Evening Echo"]
+}
+
+test "a worse shift leaves the record standing" {
+  set_time_limit(120s)
+  tab = open_with_saved(`{"best":{"monday":280,"tuesday":5}}`)
+  tab.click(css(".week button", showing: "Parish Gazette"))
+  tab.click("Start the press")
+  print_monday(tab)
+  expect tab.is_visible("Your record is 280.")
+  tab.click("All editions")
+  expect shown(tab)[..3] == ["★★★ best 280", "★☆☆ best 5", "☆☆☆"]
+}
+
+test "neither a demonstration nor a wreck sets a record" {
+  set_time_limit(120s)
+  tab = open_game()
+  wait(15s)
+  wait_for_cue(tab, "The edition is out.")
+  tab.click("Start the press")
+  wait_for_report(tab)
+  tab.click("All editions")
+  expect shown(tab) == List.filled(6, "☆☆☆")
+}
+
+test "records that can't be read count as none" {
+  expect shown(open_with_saved("ribbons")) == List.filled(6, "☆☆☆")
+}
+
+test "a shift still gets its report when nothing can be saved" {
+  set_time_limit(120s)
+  tab = start_monday()
+  tab.set_storage_full(true)
+  print_monday(tab)
+  expect tab.has_text(css("dialog h2"), "hit the street")
+}
