@@ -4,6 +4,7 @@ import ./desk { Desk }
 import ./game
 import ./menu { Briefing, Week }
 import ./report { Report }
+import ./sound
 import ./stage { Stage }
 import ./words
 
@@ -35,6 +36,14 @@ view Page() {
             <Icon name={icons.pause}/>
           </button>
         }
+        <button
+          class="ghost icon"
+          aria-label="Mute"
+          aria-pressed={sound.is_muted}
+          on.click={sound.toggle()}
+        >
+          <Icon name={if sound.is_muted { icons.volume_x } else { icons.volume_2 }}/>
+        </button>
       </div>
     </header>
     <Stage/>

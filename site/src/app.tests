@@ -108,3 +108,14 @@ test "the demonstration behind the menu plays itself, and takes no input" {
   tab.pointer_up()
   wait_for_cue(tab, "The join held.")
 }
+
+test "muting is remembered, and doesn't take Space away from the press" {
+  tab = start_monday()
+  tab.click("Mute")
+  tab.key_down("space")
+  wait(500ms)
+  expect tab.is_visible("Let go to join")
+  tab.key_up("space")
+  tab.reload()
+  expect tab.attribute("Mute", "aria-pressed") == "true"
+}

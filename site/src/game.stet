@@ -2,6 +2,7 @@
 import ./records
 import ./rules/edition { Edition }
 import ./run { Run }
+import ./sound
 
 pub type Phase = menu | playing | paused | report
 
@@ -36,14 +37,29 @@ pub fn start(edition: Edition) {
   @run = Run(edition, new_seed())
   @holders = Set<Text>()
   @phase = :playing
+  sound.switch_on()
 }
 
-pub fn advance(seconds: F64) {
-  if @phase == :paused { return }
-  events = @run.advance(min(seconds, longest_frame))
-  if @phase == :playing and events.has(:ended) { enter_result() }
+pub fn advance(frame_seconds: F64) {
+  seconds = min(frame_seconds, longest_frame)
+  match @phase {
+    :paused => return
+    :playing => play(seconds)
+    :menu | :report => _ = @run.advance(seconds)
+  }
+
   if @run.seconds_since_end < closing_seconds { return }
   if @phase == :menu { show_menu(@run.edition) } else { @phase = :report }
+}
+
+fn play(seconds: F64) {
+  pages_before = @run.shift.paper.web.pages.size
+  events = @run.advance(seconds)
+  if events.has(:ended) { enter_result() }
+
+  if @run.shift.paper.web.pages.size > pages_before { sound.cut_page(pages_before) }
+  for event in events { sound.play(event, @run.shift) }
+  sound.follow_motor(@run.shift)
 }
 
 fn enter_result() {
@@ -75,6 +91,7 @@ pub fn pause() {
   if not @is_running { return }
   @phase = :paused
   @holders = Set<Text>()
+  sound.stop_motor()
 }
 
 task pause_when_away {
