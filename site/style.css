@@ -23,6 +23,7 @@ main {
   width: min(100% - 24px, max((100dvh - 210px) * 1200 / 620, 720px), 1500px);
   margin: 0 auto;
   padding-block: 4px 12px;
+  container-type: inline-size;
   background: none;
   color: var(--ink);
 }
@@ -53,8 +54,14 @@ h1 { font: 900 2.5rem / 1.3 var(--font-heading); letter-spacing: -0.02em }
 
 /* The stage */
 
-.stage { grid-area: stage; position: relative; container-type: inline-size }
-canvas { display: block; width: 100%; aspect-ratio: 1200 / 620; border-radius: 6px; background: #101a2c }
+.stage { grid-area: stage; align-self: start; position: relative }
+canvas {
+  display: block;
+  width: 100%;
+  aspect-ratio: 1200 / 620;
+  border-radius: 6px;
+  background: #101a2c;
+}
 
 @media (prefers-reduced-motion: no-preference) {
   .wrecked { animation: shudder 90ms 5 }
@@ -71,6 +78,7 @@ canvas { display: block; width: 100%; aspect-ratio: 1200 / 620; border-radius: 6
   display: grid;
   align-items: center;
   height: 5.4%;
+  margin: 0;
   padding-inline: 2.5%;
   color: #faf3e0;
   font-size: max(1.55cqw, 0.75rem);
@@ -84,15 +92,18 @@ canvas { display: block; width: 100%; aspect-ratio: 1200 / 620; border-radius: 6
   inset: 0;
   display: grid;
   place-content: center;
-  gap: 12px;
   border-radius: 6px;
   background: rgb(8 12 22 / 0.55);
+  text-align: center;
   color: #faf3e0;
   pointer-events: none;
 }
 
-.paused h2 { color: inherit; font-size: 2.25rem }
-.paused button { pointer-events: auto }
+.paused h2 { color: inherit; font-size: 2.25rem; text-shadow: 0 2px 8px black }
+.paused p { font-weight: 600; text-shadow: 0 1px 4px black }
+
+/* This keeps out of the middle, where a finger comes down to carry on. */
+.paused button { position: absolute; inset: 12px 12px auto auto; pointer-events: auto }
 
 /* The menu */
 
@@ -101,20 +112,21 @@ canvas { display: block; width: 100%; aspect-ratio: 1200 / 620; border-radius: 6
   place-self: center end;
   z-index: 1;
   display: grid;
-  gap: 12px;
-  width: 37%;
+  gap: 0.8em;
+  width: 38%;
   margin-inline: 2.5%;
-  padding: 20px 24px;
+  padding: 1.3em 1.5em;
+  font-size: max(1.35cqw, 0.8rem);
   background: var(--bright-paper);
   box-shadow: 0 10px 30px rgb(0 0 0 / 0.5);
 }
 
-.briefing h2 { font-size: 1.7rem; font-weight: 900; line-height: 1.1 }
+.briefing h2 { font-size: 1.8em; font-weight: 900; line-height: 1.1 }
 .briefing ol { display: grid; gap: 6px; margin: 0; padding-left: 1.3em }
 .briefing li { margin: 0 }
 .briefing li b { color: var(--patch) }
-.briefing p { padding-top: 12px; border-top: 1px solid var(--ink) }
-.briefing button { min-height: 48px; font-size: 1.1rem }
+.briefing p { margin: 0; padding-top: 0.8em; border-top: 1px solid var(--ink) }
+.briefing button { min-height: 2.8em; font-size: 1.15em; font-weight: 700 }
 
 .week { grid-area: desk; display: grid; grid-template-columns: repeat(6, 1fr); gap: 8px }
 
@@ -122,25 +134,39 @@ canvas { display: block; width: 100%; aspect-ratio: 1200 / 620; border-radius: 6
   display: grid;
   place-content: start;
   gap: 2px;
-  padding: 10px 12px;
+  padding: 0.7em 0.8em;
+  font-size: max(1.35cqw, 0.75rem);
   border: 1px solid #cfc4a8;
   text-align: start;
 }
 
 .week button:hover { background: var(--bright-paper) }
 .week button[aria-pressed="true"] { background: var(--ink); color: var(--bright-paper) }
-.week small { color: inherit; opacity: 0.8 }
-.week .stars { color: #b97f0f; font-size: 1.15rem; line-height: 1 }
+.week small { color: inherit; font-size: 0.92em; opacity: 0.8 }
+.week .stars { color: #b97f0f; font-size: 1.2em; line-height: 1 }
 .week [aria-pressed="true"] .stars { color: #f2c230 }
-.week strong { font: 700 1.1rem / 1.2 var(--font-heading) }
+.week strong { font: 700 1.15em / 1.2 var(--font-heading) }
 
 /* The desk */
 
-.desk { grid-area: desk; display: grid; grid-template-columns: auto 1fr 250px; align-items: center; gap: 12px 32px }
+.desk {
+  grid-area: desk;
+  display: grid;
+  grid-template-columns: auto 1fr 22%;
+  align-items: center;
+  gap: 12px 2.5cqw;
+}
 .button-well { grid-column: -2; padding-bottom: 6px }
 
 .count { min-width: 12.5em; font-variant-numeric: tabular-nums }
-.count strong { display: inline-block; min-width: 3ch; text-align: end; font-size: 2.6rem; line-height: 1 }
+.count p { margin: 0 }
+.count strong {
+  display: inline-block;
+  min-width: 3ch;
+  text-align: end;
+  font-size: 2.6rem;
+  line-height: 1;
+}
 .targets { color: var(--faded-ink) }
 
 .account { display: grid; gap: 6px; font-variant-numeric: tabular-nums }
@@ -150,7 +176,11 @@ canvas { display: block; width: 100%; aspect-ratio: 1200 / 620; border-radius: 6
 .account .bar { display: flex; height: 14px; overflow: hidden; border-radius: 3px }
 .account .bar span { background: var(--shade) }
 .account dl { display: grid; grid-template-columns: repeat(4, 1fr); gap: 8px; margin: 0 }
-.account dl > div { display: block; padding-left: 7px; border-left: 4px solid var(--shade, transparent) }
+.account dl > div {
+  display: block;
+  padding-left: 7px;
+  border-left: 4px solid var(--shade, transparent);
+}
 .account dt { margin: 0; color: var(--faded-ink); font-size: 0.8rem; white-space: nowrap }
 .account dd { margin: 0; font-weight: 700; white-space: nowrap }
 
@@ -163,12 +193,13 @@ canvas { display: block; width: 100%; aspect-ratio: 1200 / 620; border-radius: 6
   background: var(--patch);
   box-shadow: 0 6px 0 #7c123d;
   color: white;
-  font-size: 1.3rem;
+  font-size: clamp(1rem, 2cqw, 1.3rem);
   font-weight: 700;
   transition: none;
 }
 
 .big-button.held { translate: 0 5px; box-shadow: 0 1px 0 #7c123d }
+.big-button.idle { background: var(--faded-ink); box-shadow: 0 6px 0 var(--ink) }
 .big-button.lit { background: #3ddc84; color: var(--ink) }
 
 /* The report */
@@ -187,8 +218,19 @@ dialog.report {
 
 dialog.report::backdrop { background: rgb(8 12 22 / 0.25); backdrop-filter: none }
 dialog.report > * { margin: 0 }
-.report .nameplate { border-bottom: 4px double; font: italic 700 1.6rem / 1.5 var(--font-heading); text-align: center }
-.report h2 { font-size: clamp(1.8rem, 8vw, 2.9rem); font-weight: 900; line-height: 1; text-align: center; text-transform: uppercase; text-wrap: balance }
+.report .nameplate {
+  border-bottom: 4px double;
+  font: italic 700 1.6rem / 1.5 var(--font-heading);
+  text-align: center;
+}
+.report h2 {
+  font-size: clamp(1.8rem, 8vw, 2.9rem);
+  font-weight: 900;
+  line-height: 1;
+  text-align: center;
+  text-transform: uppercase;
+  text-wrap: balance;
+}
 .report .rating { display: grid; justify-items: center }
 .report .stars { color: #b97f0f; font-size: 2.4rem; line-height: 1 }
 .report .lead { font: 1.1rem / 1.35 var(--font-heading) }
@@ -207,13 +249,21 @@ dialog.report > * { margin: 0 }
 }
 
 @media (max-width: 960px) {
-  .briefing { grid-area: briefing; width: auto; margin: 0; box-shadow: none }
+  .briefing { grid-area: briefing; width: auto; margin: 0; box-shadow: none; font-size: 1rem }
+  .week button { font-size: 0.95rem }
   main:has(.briefing) { grid-template-areas: "header" "stage" "briefing" "desk" }
   .week { grid-template-columns: repeat(3, 1fr) }
 }
 
-/* A phone shows only the reel stand and the dancer, so that they're large enough to play by. */
-@media (max-width: 640px) {
+/* On a phone that's on its side, the picture gets all the height and serves as the button. */
+@media (max-height: 480px) and (orientation: landscape) {
+  main { gap: 6px; width: min(100% - 24px, (100dvh - 56px) * 1200 / 620) }
+  h1 { font-size: 1.4rem }
+  .desk { grid-template-columns: 1fr }
+}
+
+/* A phone that's upright shows only the reel stand and the dancer, so that they're large enough to play by. */
+@media (max-width: 640px) and (orientation: portrait) {
   main > header { grid-template-columns: 1fr auto }
   h1 { font-size: 1.7rem }
   .dateline { display: none }
@@ -225,4 +275,5 @@ dialog.report > * { margin: 0 }
   dialog.report { padding-inline: 12px }
   .desk { grid-template-columns: 1fr }
   .button-well { order: -1 }
+  .big-button { font-size: 1.3rem }
 }

@@ -27,7 +27,7 @@ view Page() {
   live edition = game.run.edition
 
   <main class="light" on.keydown={key_down(event)} on.keyup={key_up(event)}>
-    <header>
+    <header id="masthead">
       <p class="dateline">"{words.day(@edition)}'s " <i>{@edition.title}</i></p>
       <h1>"The Flying Splice"</h1>
       <div class="tools">

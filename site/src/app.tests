@@ -119,3 +119,22 @@ test "muting is remembered, and doesn't take Space away from the press" {
   tab.reload()
   expect tab.attribute("Mute", "aria-pressed") == "true"
 }
+
+test "the whole press is in view when a shift starts, on any screen" {
+  set_time_limit(120s)
+  (width, height) = each((320, 568), (390, 760), (844, 390), (768, 1024), (1024, 640), (1920, 1080))
+  tab = open_game()
+  tab.resize(width, height)
+  expect not tab.overflows_horizontally(css("html"))
+  tab.click(css(".week button", showing: "Election Special"))
+  tab.click("Start the press")
+  wait(1s)
+  picture = tab.bounding_box(css("canvas"))
+  expect picture.y >= 0.0 and picture.y + picture.height <= F64(height)
+  expect not tab.overflows_horizontally(css("html"))
+}
+
+test "the page stands up to random use" {
+  set_time_limit(120s)
+  open_game().run_random_steps(60)
+}

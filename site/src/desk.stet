@@ -45,9 +45,11 @@ view Amount(name: Str, tenths: Int, ...div) {
 
 view BigButton() {
   live is_held = game.run.shift.is_held
+  live is_idle = game.run.shift.is_over() or not game.run.shift.paper.has_fresh_roll()
   live label = match (game.phase, @is_held) {
     (:paused, true) => "Hold to carry on"
     (:paused, false) => "Press to carry on"
+    _ if @is_idle => "Hands off"
     (_, true) => "Let go to join"
     (_, false) => "Hold to spin"
   }
@@ -55,6 +57,7 @@ view BigButton() {
   <button
     class="plain big-button"
     class.held={@is_held and game.is_running}
+    class.idle={@is_idle}
     class.lit={@is_held and game.run.shift.is_safe_to_release()}
     autofocus
     on.keydown.enter={if not event.repeat { game.press(event.key) }}

@@ -38,6 +38,9 @@ pub fn start(edition: Edition) {
   @holders = Set<Text>()
   @phase = :playing
   sound.switch_on()
+
+  // On a small screen, the player may have scrolled down to reach the button.
+  Window.scroll_into_view("masthead")
 }
 
 pub fn advance(frame_seconds: F64) {

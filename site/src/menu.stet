@@ -10,7 +10,8 @@ pub view Briefing(edition: Edition) {
     <ol>
       <li><b>"Wait"</b> " as long as you dare. Paper left on the old roll is wasted."</li>
       <li>
-        <b>"Hold"</b> " Space, or the picture, to spin up the fresh roll. It takes four seconds."
+        <b>"Hold"</b>
+        " Space, or the picture, to spin up the fresh roll. Start before the core reaches the green flag."
       </li>
       <li><b>"Let go"</b> " near 100%, while the pink patch is in the green arc."</li>
     </ol>

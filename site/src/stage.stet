@@ -58,6 +58,10 @@ pub view Stage() {
     if game.phase == :paused {
       <div class="paused">
         <h2>"Press stopped"</h2>
+        <p>
+          if game.run.shift.is_held { "Hold" } else { "Press" }
+          " Space or the picture to carry on."
+        </p>
         <button on.click={game.show_menu(game.run.edition)}>"Give up this shift"</button>
       </div>
     }

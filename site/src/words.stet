@@ -31,7 +31,7 @@ pub fn day(edition: Edition) -> Text { edition.name[..1].upper_ascii() + edition
 pub table briefing(edition: Edition) -> Str {
   :monday    => "A slow press and stout paper. Nobody minds much if the Gazette is late."
   :tuesday   => "The inner layers are creased. They tear sooner, so the green band narrows."
-  :wednesday => "These rolls are lopsided. The needle swings, so trust the color of the arc."
+  :wednesday => "Lopsided rolls fool the needle and the flag, so trust the color of the arc."
   :thursday  => "Thin paper, with bands of creases. There's a smooth stretch between them."
   :friday    => "A fast press, with lopsided rolls and creased cores."
   :saturday  => "Flat out on the worst paper in the warehouse, with the whole town waiting."
@@ -60,10 +60,15 @@ fn cue_while_waiting(shift: Shift) -> Str {
 
 fn cue_while_held(shift: Shift) -> Str {
   match shift.signal() {
-    some(:matched) if shift.spinner.pace < full_pace - 2 * clean_slip =>
+    some(:matched) if is_too_slow_to_be_clean(shift) =>
       "Nearly. A join would hold now, but it would smudge pages."
     some(:matched) => "Let go while the pink patch is in the green arc."
     some(:fast) => "Too fast! To slow down, let go just after the patch passes."
     else => "Keep holding. The fresh roll is still too slow."
   }
+}
+
+fn is_too_slow_to_be_clean(shift: Shift) -> Bool {
+  fresh = shift.paper.fresh_roll() else return false
+  shift.spinner.patch_pace(fresh) < full_pace - clean_slip
 }
