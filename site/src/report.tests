@@ -43,6 +43,7 @@ test "a join that's far too fast tears, and the report says so" {
   expect tab.texts(css("dialog h2")) == ["Pressroom buried in ribbons"]
   expect tab.has_text(css(".lead"), "The fresh roll was too fast")
   expect tab.texts(css("dialog tbody td:last-child")) == ["Torn"]
+  expect tab.texts(css("dialog tbody td:nth-child(3)")) == ["over 1000 N"]
   expect tab.count(css("dialog .stars")) == 0
 }
 
@@ -50,7 +51,7 @@ test "after a roll runs out, the same edition can be run again from the start" {
   tab = start_monday()
   wait_for_report(tab)
   expect tab.texts(css(".lead"))
-    == ["Roll 1 ran out before a patch met the web. Only 90 copies got out."]
+    == ["Roll 1 ran out before a patch met the sheet. Only 90 copies got out."]
   expect account(tab, "dialog") == ["36.0 m", "6.4 m", "72.0 m", "114.4 m"]
   tab.click("Run it again")
   expect account(tab, ".desk") == ["0.0 m", "0.0 m", "114.4 m", "114.4 m"]

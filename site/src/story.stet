@@ -17,7 +17,7 @@ pub fn lead(shift: Shift) -> Text {
   saved = "Only {shift.paper.web.copies.with_noun("copy", "copies")} got out."
   match shift.stage {
     :torn(join) => "{cause_of_tear(join)} {saved}"
-    :ran_out => "Roll {shift.paper.current + 1} ran out before a patch met the web. {saved}"
+    :ran_out => "Roll {shift.paper.current + 1} ran out before a patch met the sheet. {saved}"
     else => losses(shift)
   }
 }
@@ -26,7 +26,7 @@ fn cause_of_tear(join: Join) -> Text {
   (fault, jerk) = if join.slip > 0 {
     ("slow", "It dragged on the spring")
   } else {
-    ("fast", "The web went slack and was snatched back")
+    ("fast", "The sheet went slack and was snatched back")
   }
 
   paper = if join.is_creased { "creased paper" } else { "paper" }
@@ -57,10 +57,15 @@ pub fn join_rows(shift: Shift) -> List<JoinRow> {
 }
 
 fn row(number: Int, join: Join, verdict: Str) -> JoinRow {
+  // A torn join's peak is only where the paper gave way, and would make any tear look narrow.
   JoinRow {
     number,
     speed: speed(join),
-    pull: "{join.peak} of {join.strength} N",
+    pull: if join.peak > join.strength {
+      "over {join.strength} N"
+    } else {
+      "{join.peak} of {join.strength} N"
+    },
     stub: words.meters(join.stub),
     verdict,
   }

@@ -14,7 +14,7 @@ test "the story says why the web tore" {
   expect cause_of_tear(join)
     == "The fresh roll was too slow, at 93.0%. It dragged on the spring, and the creased paper gave way."
   expect cause_of_tear(Join { ..join, slip: -2000, is_creased: false })
-    == "The fresh roll was too fast, at 120.0%. The web went slack and was snatched back, and the paper gave way."
+    == "The fresh roll was too fast, at 120.0%. The sheet went slack and was snatched back, and the paper gave way."
 }
 
 test "a verdict goes by the match and by the stub" {

@@ -46,7 +46,7 @@ pub fn cue(shift: Shift) -> Text {
     :loading(_) => "The join held. Here comes the next roll."
     :last_roll => "That was the last join. Let it run!"
     :delivered => "The edition is out."
-    :torn(_) => "The web has torn!"
+    :torn(_) => "The sheet has torn!"
     :ran_out => "The old roll has run out!"
   }
 }
