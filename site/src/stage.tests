@@ -1,6 +1,6 @@
 // These read the drawing back, a pixel at a time.
-import test_tabs { BrowserTab, css, wait }
-import ./helpers { start_monday, wait_for_cue, wait_for_green }
+import test_tabs { BrowserTab, becomes_true, css, wait }
+import ./helpers { open_game, start_monday, wait_for_cue, wait_for_green }
 import ./picture/ink
 import ./picture/room
 
@@ -56,4 +56,38 @@ test "a break fills the room with ribbons" {
   wait_for_cue(tab, "The old roll has run out!")
   wait(2s)
   expect pale_places_on_the_floor(tab) >= 5
+}
+
+// The dial is at (368, 144). The roll matches the press after 3.9 seconds.
+test "the needle comes upright at the speed of the press" {
+  tab = start_monday()
+  tab.key_down("space")
+  wait(2s)
+  expect color(tab, 368.0, 124.0) == ink.panel
+  wait(1900ms)
+  expect becomes_true(200ms, () => color(tab, 368.0, 124.0) == "#ffffff")
+}
+
+// Tuesday's paper takes 860 N, or 645 N where it's creased, which is at least its last 4 m. On the
+// scale those are at heights of 362 and 397.
+test "creases show on the strip, and bring the red zone down when they reach the brush" {
+  tab = open_game()
+  tab.click(css(".week button", showing: "Evening Echo"))
+  tab.click("Start the press")
+  wait(1s)
+  expect [355.0, 370.0].map(y => color(tab, 652.0, y)) == [ink.danger, ink.panel]
+  expect color(tab, 640.0, 42.0) == ink.paper
+  wait(8200ms)
+  expect [390.0, 405.0].map(y => color(tab, 652.0, y)) == [ink.danger, ink.panel]
+  expect color(tab, 640.0, 42.0) == "#e8b88a"
+}
+
+// At nine copies a second, the first bundle of fifty is tied before six seconds are up.
+test "the bundles grow with the count" {
+  tab = start_monday()
+  wait(2s)
+  expect color(tab, 1060.0, 556.0) != ink.paper
+  wait(6s)
+  expect color(tab, 1060.0, 556.0) == ink.paper
+  expect color(tab, 1154.0, 581.0) != ink.paper
 }

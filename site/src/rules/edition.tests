@@ -33,3 +33,25 @@ test "letting go on the green never tears" (edition: Edition, seed: Int, waits: 
   for _ in 0..spinner.brush_ticks + dancer.settling_ticks { _ = shift.tick() }
   expect shift.joins.size == 1
 }
+
+test "however the button is worked, the shift ends and its pages can be counted by hand" (
+  edition: Edition,
+  seed: Int,
+  waits: List<u8>,
+) {
+  var shift = edition.deal(seed)
+  for wait in waits {
+    if shift.is_held { shift.release() } else { shift.hold() }
+    for _ in 0..Int(wait) * 4 { _ = shift.tick() }
+  }
+
+  old_hand.work_to_end(edit shift, 6000)
+  paper = shift.paper
+  stubs =
+    shift.joins.sum(join => join.stub) + (if shift.stage is :torn(join) { join.stub } else { 0 })
+  opened = paper.rolls[..paper.current + 1].sum(roll => roll.length)
+  expect paper.web.length == opened - stubs - paper.left
+  expect paper.wasted() == opened - paper.left - paper.web.copies * page_length
+  in_press = max(press_length - paper.tail_gap, 0)
+  expect paper.web.pages.size == (paper.web.length - in_press) / page_length
+}

@@ -44,6 +44,7 @@ pub fn Roll.is_creased(self, from: Int, to: Int) -> Bool {
 // The strength of the weakest paper between two distances from the core.
 pub fn Roll.strength_between(self, from: Int, to: Int) -> Int {
   claim 540 <= result <= @strength
+  claim (result < @strength) == (any crease in @creases { crease.from < to and from < crease.to })
 
   if @is_creased(from, to) { @strength * 3 / 4 } else { @strength }
 }

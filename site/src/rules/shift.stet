@@ -130,6 +130,20 @@ pub fn Shift.tick(edit self) -> Event? {
     old @stage is :brushing(_) and @spinner.is_patch_at_brush()
   }
 
+  // The join is then judged by the patch's true speed, and by the weaker of the two papers.
+  claim if @paper.current != old @paper.current {
+    @stage is :settling(join, 0) and is_true_account(join, old @paper.running_roll(), self)
+  }
+
+  // Nothing but its peak changes while it settles, and it holds only after the last swing.
+  claim if old @stage is :settling(before, tick) {
+    match @stage {
+      :settling(after, next) => after == Join { ..before, peak: after.peak } and next == tick + 1
+      :torn(after) => after == Join { ..before, peak: after.peak }
+      else => @joins == old @joins + [before] and tick + 1 == settling_ticks
+    }
+  }
+
   claim @paper.rolls == old @paper.rolls
   claim if old @is_over() { identical(self, old self) }
 
@@ -147,6 +161,13 @@ pub fn Shift.tick(edit self) -> Event? {
   }
 
   none
+}
+
+spec fn is_true_account(join: Join, old_roll: Roll, shift: Shift) -> Bool {
+  fresh = shift.paper.running_roll()
+  join.slip == full_pace - shift.spinner.patch_pace(fresh)
+    and join.strength <= fresh.strength
+    and join.strength <= old_roll.strength_between(join.stub - join_length, join.stub)
 }
 
 fn Shift.is_last_roll_through(self) -> Bool {
