@@ -1,6 +1,6 @@
 // These read the drawing back, a pixel at a time.
 import test_tabs { BrowserTab, becomes_true, css, wait }
-import ./helpers { open_game, start_monday, wait_for_cue, wait_for_green }
+import ./helpers { make_join, open_game, start_monday, wait_for_cue, wait_for_green }
 import ./picture/ink
 import ./picture/room
 
@@ -90,4 +90,34 @@ test "the bundles grow with the count" {
   wait(6s)
   expect color(tab, 1060.0, 556.0) == ink.paper
   expect color(tab, 1154.0, 581.0) != ink.paper
+}
+
+// At the speed of Monday's press, 1.44 m of a 4 m roll passes while the brush is down.
+test "the arc is as long as the brush's reach" {
+  tab = start_monday()
+  tab.key_down("space")
+  wait(4s)
+  spindle = ink.at(368.0, 403.0)
+  (inside, outside) = (spindle.toward(-0.345, 110.0), spindle.toward(-0.375, 110.0))
+  expect color(tab, inside.x, inside.y) == ink.safe
+  expect color(tab, outside.x, outside.y) != ink.safe
+}
+
+test "the dancer hangs at its resting height, and drops when the paper has gone" {
+  tab = start_monday()
+  wait(1s)
+  expect color(tab, 570.0, 436.0) == ink.steel
+  wait_for_cue(tab, "The old roll has run out!")
+  expect color(tab, 570.0, 436.0) != ink.steel and color(tab, 570.0, 500.0) == ink.steel
+}
+
+fn is_pink_entering_the_press(tab: BrowserTab) -> Bool {
+  List.filled_by(8, step => color(tab, 650.0 + 18.0 * F64(step), 255.0)).has(ink.patch)
+}
+
+test "a join can be seen going through the press" {
+  tab = start_monday()
+  make_join(tab)
+  expect not is_pink_entering_the_press(tab)
+  expect becomes_true(1500ms, () => is_pink_entering_the_press(tab))
 }

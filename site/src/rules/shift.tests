@@ -110,3 +110,12 @@ test "the patch sticks just when it's in reach" (pace: spinner.Pace, angle: Angl
 test "that's so at both ends of the reach" {
   expect_reach_is_true(full_pace, each(179_999, 180_000, 199_999, 2_399_999, 2_400_000))
 }
+
+// While the brush is down, 1,600 mm go by, and the join takes in 200 more.
+test "the signal allows for a crease that would arrive while the brush is down" {
+  (gap, signal) = each((1799, Signal.slow), (1800, Signal.matched))
+  crease = Span { from: 0, to: 43_600 - gap }
+  var shift = two_rolls(first: Roll { length: 50_000, creases: [crease] })
+  shift.spinner.pace = 9250
+  expect shift.signal() == signal
+}
