@@ -40,7 +40,7 @@ test "the patch is drawn in the arc whenever the button lights up" {
 test "the strip shows the paper that's left, and where the fresh roll would be up to speed" {
   tab = start_monday()
   wait(5s)
-  expect [230.0, 300.0, 640.0].map(x => color(tab, x, 50.0)) == ["#26364f", ink.paper, ink.paper]
+  expect [230.0, 300.0, 640.0].map(x => color(tab, x, 50.0)) == [ink.unlit, ink.paper, ink.paper]
   expect color(tab, 344.0, 50.0) == ink.safe
   wait(1500ms)
   expect color(tab, 344.0, 50.0) == ink.danger

@@ -45,7 +45,7 @@ fn draw_nameplate(pen: Pen, run: Run) {
   for number in 0..paper.rolls.size {
     lamp = at(812.0 + 24.0 * (F64(number) - F64(paper.rolls.size - 1) / 2.0), 504.0)
     ink.disc(pen, lamp, 9.0, ink.panel)
-    ink.disc(pen, lamp, 6.0, if number <= paper.current { ink.safe } else { "#26364f" })
+    ink.disc(pen, lamp, 6.0, if number <= paper.current { ink.safe } else { ink.unlit })
   }
 
   ink.label(pen, "ROLL {paper.current + 1} OF {paper.rolls.size}", at(812.0, 530.0), 13, ink.steel)
@@ -85,7 +85,7 @@ fn draw_bundles(pen: Pen, copies: Int) {
 table page_color(page: Page) -> Str {
   :good    => ink.paper
   :joined  => ink.patch
-  :smudged => "#8d8990"
+  :smudged => ink.smudge
 }
 
 fn draw_flying_page(pen: Pen, run: Run, number: Int) {
@@ -104,7 +104,7 @@ fn draw_flying_page(pen: Pen, run: Run, number: Int) {
   ink.box(pen, at(-15.0, -9.0), 30.0, 4.0, ink.print)
   ink.box(pen, at(-15.0, -2.0), 12.0, 10.0, "#2fa8d5")
   for row in 0..3 {
-    ink.box(pen, at(0.0, -2.0 + 4.0 * F64(row)), 15.0, 1.5, "#6b6a6c")
+    ink.box(pen, at(0.0, -2.0 + 4.0 * F64(row)), 15.0, 1.5, ink.small_print)
   }
 
   pen.restore()
@@ -117,7 +117,7 @@ fn draw_bin(pen: Pen, spoiled: Int) {
       pen,
       place,
       8.0,
-      if ball % 4 == 0 { ink.patch } else if ball % 2 == 0 { "#8d8990" } else { "#bdb8b0" },
+      if ball % 4 == 0 { ink.patch } else if ball % 2 == 0 { ink.smudge } else { "#bdb8b0" },
     )
   }
 

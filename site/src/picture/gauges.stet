@@ -38,7 +38,7 @@ fn needle_turns(pace: Int) -> F64 {
 fn draw_dial(pen: Pen, shift: Shift) {
   ink.disc(pen, dial, dial_radius + 5.0, ink.brass)
   ink.disc(pen, dial, dial_radius, ink.panel)
-  ink.arc(pen, dial, dial_radius - 11.0, -0.37, 0.37, 12.0, "#26364f")
+  ink.arc(pen, dial, dial_radius - 11.0, -0.37, 0.37, 12.0, ink.unlit)
 
   // After a join the needle stays where it was, so that the player can see how they did.
   var pace = 0

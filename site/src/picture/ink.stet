@@ -4,6 +4,7 @@ import math { tau }
 
 pub const night = "#101a2c"
 pub const panel = "#0c1422"
+pub const unlit = "#26364f"
 pub const iron = "#2c6b66"
 pub const light_iron = "#3f8a82"
 pub const dark_iron = "#1b4546"
@@ -15,6 +16,8 @@ pub const paper_edge = "#e9dcbb"
 pub const paper_shade = "#bfae88"
 pub const cardboard = "#96693c"
 pub const print = "#23262e"
+pub const small_print = "#6b6a6c"
+pub const smudge = "#858189"
 pub const patch = "#ff3d8b"
 pub const crease = "#b4501e"
 pub const safe = "#3ddc84"

@@ -15,6 +15,10 @@ const far = 10_000.0
 // The web has been printed by the time that it's here.
 const inked_from = 832.0
 
+// The dashes that stand for each half of a page. Both begin with the headline.
+const with_picture: List<F64> = [9.0, 5.0, 26.0, 4.0, 3.0, 3.0, 3.0]
+const all_type: List<F64> = [9.0, 5.0] + List.filled(11, 3.0)
+
 // A stretch of the path, in pixels from the folder.
 data Mark { from: F64, to: F64, color: Text }
 
@@ -23,7 +27,7 @@ pub type Sheet { path: Path2D, printed_path: Path2D, marks: List<Mark>, end: F64
 pub fn Sheet.new(run: Run) -> Sheet {
   paper = run.shift.paper
   var marks = List<Mark>()
-  for smudge in paper.web.smudges { marks.push(mark(run, smudge, "#77737a")) }
+  for smudge in paper.web.smudges { marks.push(mark(run, smudge, ink.smudge)) }
   for join in paper.web.joins {
     marks.push(mark(run, Span { from: join, to: join + join_length }, ink.patch))
   }
@@ -57,12 +61,8 @@ fn mark(run: Run, span: Span, color: Str) -> Mark {
 pub fn Sheet.draw_slice(self, pen: Pen, depth: F64) {
   if @end <= 0.0 { return }
   pen.line_width = 3
-  @draw_mark(pen, Mark {
-    from: 0.0,
-    to: @end,
-    color: if depth < 0.95 { ink.paper } else { ink.paper_shade },
-  })
-
+  color = if depth < 0.95 { ink.paper } else { ink.paper_shade }
+  @draw_mark(pen, Mark { from: 0.0, to: @end, color })
   if 0.1 < depth < 0.9 and @end > 300.0 { @draw_print(pen, depth) }
   for mark in @marks { @draw_mark(pen, mark) }
   pen.set_line_dash(List<F64>())
@@ -75,32 +75,12 @@ fn Sheet.draw_mark(self, pen: Pen, mark: Mark) {
   pen.stroke(@path)
 }
 
-// Each page has a headline, and then lines of type beside a picture.
 fn Sheet.draw_print(self, pen: Pen, depth: F64) {
   page = F64(page_length) * pixels_a_millimeter
   pen.line_dash_offset = @travel.floor_mod(page)
-  pen.stroke_style = "#6b6a6c"
-  if depth < 0.5 {
-    pen.set_line_dash([9.0, 5.0, 26.0, 4.0, 3.0, 3.0, 3.0, page - 53.0])
-  } else {
-    pen.set_line_dash([
-      9.0,
-      5.0,
-      3.0,
-      3.0,
-      3.0,
-      3.0,
-      3.0,
-      3.0,
-      3.0,
-      3.0,
-      3.0,
-      3.0,
-      3.0,
-      page - 47.0,
-    ])
-  }
-
+  pen.stroke_style = ink.small_print
+  ink_and_gaps = if depth < 0.5 { with_picture } else { all_type }
+  pen.set_line_dash(ink_and_gaps + [page - ink_and_gaps.sum()])
   pen.stroke(@printed_path)
 }
 

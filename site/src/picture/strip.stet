@@ -16,7 +16,7 @@ const seconds_shown = 8
 pub fn draw(pen: Pen, shift: Shift) {
   paper = shift.paper
   ink.box(pen, at(14.0, 10.0), 652.0, 68.0, ink.panel, rounding: 10.0)
-  ink.box(pen, at(left_edge, top), right_edge - left_edge, thickness, "#26364f")
+  ink.box(pen, at(left_edge, top), right_edge - left_edge, thickness, ink.unlit)
   paint(pen, shift, Span { from: 0, to: paper.left }, ink.paper)
   for crease in paper.running_roll().creases { draw_crease(pen, shift, crease) }
   draw_meter_marks(pen, shift)

@@ -36,7 +36,6 @@ pub type Shift {
   pub readonly running_angle: Angle = 0,
   // The joins that have held.
   pub readonly joins: List<Join> = [],
-  pub readonly misses: Size = 0,
 }
   // Each change of roll made one join, which has held, is still in doubt or has torn.
   claim @paper.current == @joins.size + (if @stage is :settling(_, _) | :torn(_) { 1 } else { 0 })
@@ -210,7 +209,6 @@ fn Shift.brush(edit self, tick: Int) -> Event? {
 
   // The bare roll has only scuffed the web.
   @paper.smudge(page_length)
-  @misses += 1
   @stage = :ready
   :missed
 }
@@ -247,13 +245,7 @@ fn Shift.settle(edit self, take join: Join, tick: SettlingTick) -> Event? {
   @running_angle = angle
   if tick + 1 == settling_ticks {
     @joins.push(join)
-    if @paper.fresh_roll() is some(fresh) {
-      @spinner = Spinner { angle: fresh.loaded_at }
-      @stage = :loading(0)
-    } else {
-      @stage = :last_roll
-    }
-
+    (@stage, @spinner) = next_roll(@paper)
     return :held
   }
 
@@ -266,6 +258,11 @@ fn Shift.settle(edit self, take join: Join, tick: SettlingTick) -> Event? {
 
   @stage = :settling(join, tick + 1)
   none
+}
+
+fn next_roll(paper: Paper) -> (Stage, Spinner) {
+  fresh = paper.fresh_roll() else return (:last_roll, Spinner {})
+  (:loading(0), Spinner { angle: fresh.loaded_at })
 }
 
 fn Shift.end(edit self, ending: Stage) -> Event {

@@ -65,7 +65,7 @@ test "a brush that misses the patch joins nothing, and can be tried again" {
   shift.release()
   run(edit shift, brush_ticks - 1)
   expect shift.tick() == :missed
-  expect shift.paper.current == 0 and shift.misses == 1
+  expect shift.paper.current == 0 and shift.paper.web.smudges.size == 1
   join_at(edit shift, full_pace)
   run_to_end(edit shift)
   expect shift.stage is :delivered
