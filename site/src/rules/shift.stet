@@ -131,7 +131,7 @@ pub fn Shift.tick(edit self) -> Event? {
 
   // The join is then judged by the patch's true speed, and by the weaker of the two papers.
   claim if @paper.current != old @paper.current {
-    @stage is :settling(join, 0) and is_true_account(join, old @paper.running_roll(), self)
+    @stage is :settling(join, 0) and is_true_account(join, old @paper, self)
   }
 
   // Nothing but its peak changes while it settles, and it holds only after the last swing.
@@ -162,11 +162,13 @@ pub fn Shift.tick(edit self) -> Event? {
   none
 }
 
-spec fn is_true_account(join: Join, old_roll: Roll, shift: Shift) -> Bool {
+spec fn is_true_account(join: Join, before: Paper, shift: Shift) -> Bool {
   fresh = shift.paper.running_roll()
-  join.slip == full_pace - shift.spinner.patch_pace(fresh)
-    and join.strength <= fresh.strength
-    and join.strength <= old_roll.strength_between(join.stub - join_length, join.stub)
+  old_strength = before.running_roll().strength_between(join.stub - join_length, join.stub)
+  fresh_strength = fresh.strength_between(fresh.length - join_length, fresh.length)
+  join.stub == shift.paper.stubs - before.stubs
+    and join.slip == full_pace - shift.spinner.patch_pace(fresh)
+    and join.strength == min(old_strength, fresh_strength)
 }
 
 fn Shift.is_last_roll_through(self) -> Bool {
