@@ -207,10 +207,11 @@ canvas {
 dialog.report {
   display: grid;
   grid-template-columns: minmax(0, 1fr);
+  grid-auto-rows: max-content;
   gap: 12px;
   width: min(100% - 16px, 560px);
   max-width: none;
-  padding: 16px 24px 20px;
+  padding: 16px 24px 0;
   border-radius: 2px;
   background: var(--bright-paper);
   color: var(--ink);
@@ -236,7 +237,18 @@ dialog.report > * { margin: 0 }
 .report .lead { font: 1.1rem / 1.35 var(--font-heading) }
 .report tr { --row-background: var(--bright-paper) }
 .report table :is(th, td) { height: auto; padding: 4px 6px; background: none; white-space: nowrap }
-.report footer { display: flex; flex-wrap: wrap; justify-content: end; gap: 8px }
+
+/* The buttons stay in view, so that giving one the focus doesn't scroll the headline away. */
+.report footer {
+  position: sticky;
+  bottom: 0;
+  display: flex;
+  flex-wrap: wrap;
+  justify-content: end;
+  gap: 8px;
+  padding-block: 8px 16px;
+  background: var(--bright-paper);
+}
 
 @media (prefers-reduced-motion: no-preference) {
   dialog.report { animation: hot-off-the-press 500ms ease-out }
