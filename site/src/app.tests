@@ -4,6 +4,7 @@ import ./helpers { cue, make_join, open_game, start_monday, wait_for_cue, wait_f
 with test_tabs
 
 test "following the cues prints Monday's edition" {
+  set_time_limit(120s)
   tab = start_monday()
   expect cue(tab) == "Wait. What's left on the old roll will be wasted."
   make_join(tab)

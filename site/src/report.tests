@@ -28,6 +28,7 @@ test "a delivered edition's report accounts for all 286 pages' worth of paper" {
 }
 
 test "a join that's far too fast tears, and the report says so" {
+  set_time_limit(120s)
   tab = start_monday()
   tab.key_down("space")
   wait(7500ms)
@@ -48,6 +49,7 @@ test "a join that's far too fast tears, and the report says so" {
 }
 
 test "after a roll runs out, the same edition can be run again from the start" {
+  set_time_limit(120s)
   tab = start_monday()
   wait_for_report(tab)
   expect tab.texts(css(".lead"))

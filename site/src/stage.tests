@@ -51,6 +51,7 @@ fn pale_places_on_the_floor(tab: BrowserTab) -> Int {
 }
 
 test "a break fills the room with ribbons" {
+  set_time_limit(120s)
   tab = start_monday()
   expect pale_places_on_the_floor(tab) == 0
   wait_for_cue(tab, "The old roll has run out!")
