@@ -2,7 +2,7 @@
 import ./dancer { Slip }
 import ./roll { Bulge }
 import ./spinner
-import ./web { join_length }
+import ./web { join_length, page_length }
 
 // A jerk from more slip than this knocks the print out of line, and each further 1% costs a page.
 pub const clean_slip = 250
@@ -23,9 +23,16 @@ pub data Join {
 
 pub fn Join.is_clean(self) -> Bool { @slip.abs() <= clean_slip }
 
-// How much of the web is smudged, counting from the start of the join.
+// How much of the web is smudged, counting from the start of the join. It runs on for at least a
+// page, since a shorter smudge could lie wholly on the pages that the join has spoiled anyway.
 pub fn Join.smudge_length(self) -> Size {
-  if @is_clean() { 0 } else { join_length + (@slip.abs() - clean_slip) * smudge_per_slip }
+  if @is_clean() { return 0 }
+  join_length + max((@slip.abs() - clean_slip) * smudge_per_slip, page_length)
+}
+
+// The patch was more than 2.5% from the speed of the press, whether too slow or too fast.
+pub spec fn Join.was_rough(self) -> Bool {
+  @slip * 40 > spinner.full_pace or -@slip * 40 > spinner.full_pace
 }
 
 // The patch's speed was in the band that the dial shows as safe.

@@ -50,6 +50,13 @@ pub type Shift {
   }
   // The web tears only when it's overloaded, which never follows a join in the safe band.
   claim if @stage is :torn(join) { join.peak > join.strength and not join.was_safe() }
+  // A join that's more than 2.5% off smudges a page, besides those that the join itself is in.
+  claim every number in 0..@joins.size {
+    if @joins[number].was_rough() { @paper.web.is_smudged_after(number) }
+  }
+  claim if @stage is :settling(join, _) and join.was_rough() {
+    @paper.web.is_smudged_after(@joins.size)
+  }
   // A shift is delivered only when every roll has been joined and used up.
   claim if @stage is :last_roll | :delivered { not @paper.has_fresh_roll() }
   claim if @stage is :delivered { @paper.remaining() == 0 }
@@ -132,6 +139,11 @@ pub fn Shift.tick(edit self) -> Event? {
   // The join is then judged by the patch's true speed, and by the weaker of the two papers.
   claim if @paper.current != old @paper.current {
     @stage is :settling(join, 0) and is_true_account(join, old @paper, self)
+  }
+
+  // Nothing smudges the web but a rough join or a brush that misses.
+  claim if @paper.web.smudges != old @paper.web.smudges {
+    result == :missed or (result == :stuck and @stage is :settling(join, _) and join.was_rough())
   }
 
   // Nothing but its peak changes while it settles, and it holds only after the last swing.

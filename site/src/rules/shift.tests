@@ -44,6 +44,29 @@ test "a rough join holds, but smudges the pages after it" {
   expect 5 <= shift.paper.web.spoiled_pages() <= 7
 }
 
+// Makes a join at exactly this pace, with its start this far into a page.
+fn pages_smudged_by_join(pace: spinner.Pace, into_page: Int) -> Int {
+  var shift = two_rolls()
+  shift.paper.run(page_length + into_page - shift.stride)
+  shift.spinner = Spinner { pace, angle: roll.full_turn - 1 }
+  shift.hold()
+  shift.release()
+  run_to_end(edit shift)
+  expect shift.stage is :delivered
+  expect shift.paper.web.joins.map(place => place % page_length) == [into_page]
+  shift.paper.web.pages.count(page => page == :smudged)
+}
+
+test "a join more than 2.5% too slow or too fast smudges pages, wherever it falls" {
+  into_page = each(0, 1, 199, 200, 201, 399)
+  direction = each(-1, 1)
+  smudged = [0, 250, 251, 350, 450, 750].map(off => {
+    pages_smudged_by_join(full_pace + direction * off, into_page)
+  })
+
+  expect smudged == [0, 0, 1, 1, 2, 5]
+}
+
 test "a roll that's too slow or too fast tears the web" {
   var shift = two_rolls()
   join_at(edit shift, each(3000, 8950, 11_500, 12_500))

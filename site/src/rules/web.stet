@@ -26,11 +26,30 @@ pub type Web {
       if touches(join, number) { @pages[number] == :joined }
     }
   }
+  // A page is good just when it has no part of a join or of a smudge.
+  claim every number in 0..@pages.size {
+    (@pages[number] == :good) == not (@has_join_on(number) or @has_smudge_on(number))
+  }
   claim @pages.size * page_length <= @length
 
 // Whether a join that starts at this place has at least a millimeter on the numbered page.
 spec fn touches(join: Int, number: Int) -> Bool {
   max(join, number * page_length) < min(join + join_length, (number + 1) * page_length)
+}
+
+spec fn Web.has_join_on(self, number: Int) -> Bool {
+  any join in @joins { touches(join, number) }
+}
+
+spec fn Web.has_smudge_on(self, number: Int) -> Bool {
+  any smudge in @smudges {
+    smudge.from < (number + 1) * page_length and number * page_length < smudge.to
+  }
+}
+
+// Whether the first whole page after the numbered join has a smudge on it.
+pub spec fn Web.is_smudged_after(self, join: Int) -> Bool {
+  @has_smudge_on((@joins[join] + join_length).ceil_div(page_length))
 }
 
 pub fn Web.new() -> Web { Web {} }
@@ -50,7 +69,8 @@ pub fn Web.add_smudge(edit self, length: Size) {
 
 // What the numbered page is, or what it will be when it's cut.
 pub fn Web.grade(self, number: Size) -> Page {
-  claim (result == :joined) == (any join in @joins { touches(join, number) })
+  claim (result == :joined) == @has_join_on(number)
+  claim (result == :smudged) == (@has_smudge_on(number) and not @has_join_on(number))
 
   from = number * page_length
   to = from + page_length
