@@ -104,6 +104,25 @@ test "the arc is as long as the brush's reach" {
   expect color(tab, outside.x, outside.y) != ink.safe
 }
 
+// After 9.8 seconds the old roll has 0.72 m left, and the fresh one will turn 0.73 m in that time.
+test "the arc shrinks as the old roll runs out, and a patch that's too late lights nothing" {
+  tab = start_monday()
+  wait(5500ms)
+  tab.key_down("space")
+  wait(4300ms)
+  spindle = ink.at(368.0, 403.0)
+  (inside, outside) = (spindle.toward(-0.165, 110.0), spindle.toward(-0.195, 110.0))
+  expect color(tab, inside.x, inside.y) == ink.safe
+  expect color(tab, outside.x, outside.y) != ink.safe
+
+  // With more paper, the brush would reach this far.
+  too_late = spindle.toward(-0.35, 82.0)
+  expect color(tab, too_late.x, too_late.y) == ink.patch
+  expect tab.count(css(".big-button.lit")) == 0
+  tab.key_up("space")
+  wait_for_cue(tab, "The old roll has run out!")
+}
+
 test "the dancer hangs at its resting height, and drops when the paper has gone" {
   tab = start_monday()
   wait(1s)

@@ -73,20 +73,13 @@ fn draw_range(pen: Pen, slowest: Int, fastest: Int, color: Str) {
 // If any of the patch is in this arc when the button is let go, it will meet the brush.
 fn draw_reach(pen: Pen, shift: Shift) {
   signal = shift.signal() else return
-  reach = in_turns(shift.spinner.reach(shift.stride))
+  reach = shift.reach() else return
+  (from, to) = (-in_turns(reach.farthest), -in_turns(reach.nearest))
   color = color_of(signal)
-  is_lit = shift.is_safe_to_release()
+  width = if shift.is_safe_to_release() { 11.0 } else { 6.0 }
 
-  ink.arc(
-    pen,
-    fresh_spindle,
-    full_radius + 14.0,
-    -reach,
-    0.0,
-    if is_lit { 11.0 } else { 6.0 },
-    color,
-  )
-  gate = [full_radius + 4.0, full_radius + 22.0].map(out => fresh_spindle.toward(0.0, out))
+  ink.arc(pen, fresh_spindle, full_radius + 14.0, from, to, width, color)
+  gate = [full_radius + 4.0, full_radius + 22.0].map(out => fresh_spindle.toward(to, out))
   ink.line(pen, gate, 4.0, color)
 }
 

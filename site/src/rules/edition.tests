@@ -21,17 +21,53 @@ test "every deal can be printed" (edition: Edition, seed: Int) {
   expect edition.stars_for(shift.paper.web.copies) >= 1
 }
 
-// The button goes down at any time, and comes up at any chance that the page shows as safe.
-test "letting go on the green never tears" (edition: Edition, seed: Int, waits: [u8; 3]) {
-  var shift = edition.deal(seed)
-  for _ in 0..Int(waits[0]) * 4 { _ = shift.tick() }
-  shift.hold()
-  for _ in 0..500 + Int(waits[1]) + Int(waits[2]) { _ = shift.tick() }
-  while not shift.is_over() and not shift.is_safe_to_release() { _ = shift.tick() }
-  if shift.paper.left <= shift.stride * spinner.brush_ticks { return }
+fn holds_if_let_go(take shift: Shift) -> Bool {
+  held_before = shift.joins.size
   shift.release()
   for _ in 0..spinner.brush_ticks + dancer.settling_ticks { _ = shift.tick() }
-  expect shift.joins.size == 1
+  shift.joins.size == held_before + 1
+}
+
+// Holds the button until the old roll runs out, and tries letting go as the light comes on and just
+// before it goes off. Returns how many times it was lit.
+fn try_each_green(take shift: Shift, margin: Int) -> Int {
+  while shift.left_at_match() > margin { _ = shift.tick() }
+  shift.hold()
+  var greens = 0
+  while not shift.is_over() {
+    before = copy shift
+    _ = shift.tick()
+    if shift.is_safe_to_release() == before.is_safe_to_release() { continue }
+    if shift.is_safe_to_release() { greens += 1 }
+    expect holds_if_let_go(if shift.is_safe_to_release() { shift } else { before })
+  }
+
+  greens
+}
+
+// What the old roll has left when the fresh one is up to speed. Below zero, that's too late.
+type Margin = Int where -4000 <= it <= 20_000
+
+test "letting go on the green makes a join that holds, at every change of roll" (
+  edition: Edition,
+  seed: Int,
+  margin: Margin,
+) {
+  set_time_limit(120s)
+  var shift = edition.deal(seed)
+  for _ in 0..edition.joins {
+    _ = try_each_green(shift, margin)
+    expect try_each_green(shift, 6000) > 0
+
+    held_before = shift.joins.size
+    while shift.joins.size == held_before or shift.stage is :loading(_) {
+      expect not shift.is_over()
+      old_hand.work(edit shift, 6000)
+      _ = shift.tick()
+    }
+  }
+
+  expect shift.stage is :last_roll
 }
 
 test "however the button is worked, the shift ends and its pages can be counted by hand" (

@@ -3,7 +3,7 @@ import ./dancer { Band, SettlingTick, resting_tension, settling_ticks }
 import ./join { Join }
 import ./paper { Paper, press_length }
 import ./roll { Angle, Roll }
-import ./spinner { Spinner, Stride, brush_ticks, full_pace }
+import ./spinner { BrushingTick, Reach, Spinner, Stride, brush_ticks, full_pace }
 import ./web { join_length, page_length }
 
 pub const loading_ticks = 160
@@ -13,7 +13,7 @@ pub type Stage =
   | loading(tick: Int)
   | ready
   // The brush is pressing the web against the fresh roll, whose speed is held meanwhile.
-  | brushing(tick: Int)
+  | brushing(tick: BrushingTick)
   // The patch has stuck, and the dancer is still swinging.
   | settling(join: Join, tick: SettlingTick)
   | last_roll
@@ -88,9 +88,19 @@ fn tension_of(roll: Roll, angle: Angle, join: Join, tick: SettlingTick) -> Int {
   max(resting_tension + dancer.thump(roll.rise_at(angle)) + dancer.jerk(join.slip, tick), 0)
 }
 
+// How many ticks the patch has in which to stick, if the brush is down or comes down now. They end
+// when the brush lifts, or when the old roll runs out.
+fn Shift.ticks_to_stick(self) -> Int {
+  until_lifted = if @stage is :brushing(tick) { brush_ticks - tick } else { brush_ticks }
+  min(until_lifted, (@paper.left - 1) / @stride)
+}
+
+// The stretch of the fresh roll that the brush would meet in time. The picture shows it as an arc.
+pub fn Shift.reach(self) -> Reach? { @spinner.reach(@stride, @ticks_to_stick()) }
+
 // The strength of the weakest paper that the patch could stick to, if the brush came down now.
 pub fn Shift.strength_ahead(self, fresh: Roll) -> Int {
-  nearest_core = @paper.left - @stride * brush_ticks - join_length
+  nearest_core = @paper.left - @stride * @ticks_to_stick() - join_length
   joint_strength(@paper.running_roll(), nearest_core, @paper.left, fresh)
 }
 
@@ -113,10 +123,13 @@ pub fn Shift.signal(self) -> Signal? {
   if band.has(pace) { :matched } else if pace < band.slowest { :slow } else { :fast }
 }
 
-// Whether letting go now is sure to make a join that holds, so long as the old roll lasts.
-pub fn Shift.is_safe_to_release(self) -> Bool {
-  @stage is :ready and @signal() == :matched and @spinner.is_patch_in_reach(@stride)
+// Whether the arc is green, and has some of the patch in it.
+pub fn Shift.is_on_the_green(self) -> Bool {
+  @signal() == :matched and @reach() is some(reach) and @spinner.is_patch_in(reach)
 }
+
+// Whether letting go now is sure to make a join that holds.
+pub fn Shift.is_safe_to_release(self) -> Bool { @stage is :ready and @is_on_the_green() }
 
 // What the old roll would have left when the fresh one is up to speed, if the button were held from
 // now on. It's negative if that would be too late.
@@ -208,7 +221,7 @@ fn Shift.spin(edit self) -> Event? {
   if @spinner.angle < before { :patch_passed } else { none }
 }
 
-fn Shift.brush(edit self, tick: Int) -> Event? {
+fn Shift.brush(edit self, tick: BrushingTick) -> Event? {
   proved require @stage is :brushing(_)
 
   @spinner.turn(@stride)

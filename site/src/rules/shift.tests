@@ -116,13 +116,27 @@ test "letting go does nothing unless the button was held and a roll is ready" {
   expect shift.stage is :loading(0)
 }
 
-fn expect_reach_is_true(pace: spinner.Pace, angle: Angle) {
-  var shift = two_rolls()
+fn about_to_join(pace: spinner.Pace, angle: Angle, left: Size) -> Shift {
+  var shift = two_rolls(first: Roll { length: press_length + left })
   shift.spinner = Spinner { pace, angle }
-  was_in_reach = shift.spinner.is_patch_in_reach(shift.stride)
   shift.hold()
+  shift
+}
+
+fn is_in_reach(shift: Shift) -> Bool {
+  shift.reach() is some(reach) and shift.spinner.is_patch_in(reach)
+}
+
+// The reach gives the same answer for as long as the brush is down, and that's what happens.
+fn expect_reach_is_true(pace: spinner.Pace, angle: Angle, left: Size = 43_600) {
+  var shift = about_to_join(pace, angle, left)
+  was_in_reach = is_in_reach(shift)
   shift.release()
-  run(edit shift, brush_ticks)
+  while shift.stage is :brushing(_) {
+    expect is_in_reach(shift) == was_in_reach
+    _ = shift.tick()
+  }
+
   expect (shift.paper.current == 1) == was_in_reach
 }
 
@@ -132,6 +146,27 @@ test "the patch sticks just when it's in reach" (pace: spinner.Pace, angle: Angl
 
 test "that's so at both ends of the reach" {
   expect_reach_is_true(full_pace, each(179_999, 180_000, 199_999, 2_399_999, 2_400_000))
+}
+
+type LastMeters = Int where 0 <= it <= 2000
+
+test "that's so on the last of the old roll" (pace: spinner.Pace, angle: Angle, left: LastMeters) {
+  expect_reach_is_true(pace, angle, left: left)
+}
+
+// The patch is a meter from the brush, and the last millimeter of the old roll is enough to join.
+test "the button doesn't light if the old roll would run out before the patch arrives" {
+  (left, is_lit, ending) = each((1000, false, Stage.ran_out), (1001, true, Stage.delivered))
+  var shift = about_to_join(full_pace, 3_000_000, left)
+  expect shift.is_safe_to_release() == is_lit
+  shift.release()
+  run_to_end(edit shift)
+  expect shift.stage == ending
+}
+
+test "nothing is in reach in the old roll's last tick, even with the patch at the brush" {
+  expect [20, 21].map(left => about_to_join(full_pace, 0, left).is_safe_to_release())
+    == [false, true]
 }
 
 // While the brush is down, 1,600 mm go by, and the join takes in 200 more.

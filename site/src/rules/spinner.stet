@@ -17,6 +17,7 @@ pub const patch_angle = join_length * 1000
 
 // The brush stays down for 0.4 seconds after the button is let go.
 pub const brush_ticks = 80
+pub type BrushingTick = Int where 0 <= it < brush_ticks
 
 // The motor pulls hard until the roll nears this pace, and then gains only `creep` in a tick.
 const knee_pace = 9000
@@ -25,6 +26,9 @@ const coasting_loss = 6
 
 // The angle is how far the patch's leading edge has gone past the brush.
 pub data Spinner { pace: Pace = 0, angle: Angle = 0 }
+
+// A stretch of the roll's surface, measured back from the brush in the units of an Angle.
+pub data Reach { nearest: Int, farthest: Int }
 
 fn driven(pace: Pace) -> Pace { min(pace + max((knee_pace - pace) / 100, creep), top_pace) }
 
@@ -43,12 +47,14 @@ pub fn Spinner.turn(edit self, stride: Stride) { @angle = turned(@angle, @step(s
 
 pub fn Spinner.is_patch_at_brush(self) -> Bool { @angle < patch_angle }
 
-// How much of a turn passes under the brush while it's down.
-pub fn Spinner.reach(self, stride: Stride) -> Int { @step(stride) * brush_ticks }
+// The stretch of the roll that the brush would meet in this many ticks.
+pub fn Spinner.reach(self, stride: Stride, ticks: Int) -> Reach? {
+  if ticks < 1 { return none }
+  Reach { nearest: @step(stride), farthest: @step(stride) * ticks }
+}
 
-// Whether the patch would meet the brush, if that came down in the next tick.
-pub fn Spinner.is_patch_in_reach(self, stride: Stride) -> Bool {
-  @angle + @step(stride) < patch_angle or @angle + @reach(stride) >= roll.full_turn
+pub fn Spinner.is_patch_in(self, reach: Reach) -> Bool {
+  @angle + reach.nearest < patch_angle or @angle + reach.farthest >= roll.full_turn
 }
 
 // A lopsided roll's fat side moves faster than its thin side.
