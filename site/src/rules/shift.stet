@@ -131,6 +131,15 @@ pub fn Shift.is_on_the_green(self) -> Bool {
 // Whether letting go now is sure to make a join that holds.
 pub fn Shift.is_safe_to_release(self) -> Bool { @stage is :ready and @is_on_the_green() }
 
+// Whether a join is under way that nothing can stop from holding, in this many ticks or fewer.
+pub spec fn Shift.is_sure_to_hold_within(self, ticks: Int) -> Bool {
+  match @stage {
+    :brushing(tick) => @is_on_the_green() and brush_ticks - tick + settling_ticks <= ticks
+    :settling(join, tick) => join.was_safe() and settling_ticks - tick <= ticks
+    else => false
+  }
+}
+
 // What the old roll would have left when the fresh one is up to speed, if the button were held from
 // now on. It's negative if that would be too late.
 pub fn Shift.left_at_match(self) -> Int { @paper.left - @spinner.ticks_to_match() * @stride }
@@ -168,13 +177,29 @@ pub fn Shift.tick(edit self) -> Event? {
     }
   }
 
+  // A join that's sure to hold stays so, and comes a tick nearer to it.
+  claim every ticks: Int {
+    if (old self).is_sure_to_hold_within(ticks) {
+      result == :held or @is_sure_to_hold_within(ticks - 1)
+    }
+  }
+
+  claim @joins.size == old @joins.size + (if result == :held { 1 } else { 0 })
   claim @paper.rolls == old @paper.rolls
   claim if old @is_over() { identical(self, old self) }
 
   if @is_over() { return none }
   if @stage is :settling(join, tick) { return @settle(join, tick) }
 
+  spec was_green = @stage is :brushing(_) and @is_on_the_green()
+  spec before = self
   @run_press()
+
+  // The paper that has just gone by was allowed for when the arc showed green.
+  prove if was_green {
+    @ticks_to_stick_now() == before.ticks_to_stick() and @is_green_this_tick()
+  }
+
   if @paper.left == 0 and @paper.has_fresh_roll() { return @end(:ran_out) }
   match @stage {
     :loading(tick) => @stage = if tick + 1 < loading_ticks { :loading(tick + 1) } else { :ready }
@@ -221,8 +246,29 @@ fn Shift.spin(edit self) -> Event? {
   if @spinner.angle < before { :patch_passed } else { none }
 }
 
+// These are `ticks_to_stick` and `is_on_the_green` as they stand partway through a tick, when the
+// web has moved and the fresh roll hasn't yet.
+spec fn Shift.ticks_to_stick_now(self) -> Int {
+  :brushing(tick) = @stage else return 0
+  min(brush_ticks - tick, (@paper.left - 1) / @stride + 1)
+}
+
+spec fn Shift.is_green_this_tick(self) -> Bool {
+  fresh = @paper.fresh_roll() else return false
+  ticks = @ticks_to_stick_now()
+  nearest_core = @paper.left - @stride * (ticks - 1) - join_length
+  strength = joint_strength(@paper.running_roll(), nearest_core, @paper.left, fresh)
+  @paper.left > 0
+    and dancer.safe_band(strength, fresh.bulge).has(@spinner.patch_pace(fresh))
+    and @spinner.reach(@stride, ticks) is some(reach)
+    and @spinner.is_patch_in(reach)
+}
+
 fn Shift.brush(edit self, tick: BrushingTick) -> Event? {
-  proved require @stage is :brushing(_)
+  proved require @stage == :brushing(tick)
+  claim if (old self).is_green_this_tick() {
+    @is_sure_to_hold_within(brush_ticks - tick - 1 + settling_ticks)
+  }
 
   @spinner.turn(@stride)
   if @spinner.is_patch_at_brush() and @paper.fresh_roll() is some(fresh) {
