@@ -60,6 +60,21 @@ pub type Shift {
   // A shift is delivered only when every roll has been joined and used up.
   claim if @stage is :last_roll | :delivered { not @paper.has_fresh_roll() }
   claim if @stage is :delivered { @paper.remaining() == 0 }
+  // The roll changes only when the brush is down and the patch is under it.
+  claim every pub method {
+    if @paper.current != old @paper.current {
+      old @stage is :brushing(_) and @spinner.is_patch_at_brush()
+    }
+  }
+  // The brush comes down only as the button is let go.
+  claim every pub method {
+    if @stage is :brushing(_) and old @stage is not :brushing(_) { old @is_held and not @is_held }
+  }
+  // The paper that was supplied never changes, and nothing brings back a shift that has ended.
+  claim every pub method { @paper.rolls == old @paper.rolls }
+  claim every pub method {
+    if old @is_over() { identical(self, Shift { ..old self, is_held: @is_held }) }
+  }
 
 pub fn Shift.new(stride: Stride, take rolls: List<Roll>) -> Shift {
   require not rolls.is_empty()
@@ -153,12 +168,7 @@ pub fn Shift.release(edit self) {
 }
 
 pub fn Shift.tick(edit self) -> Event? {
-  // The roll changes only when the brush is down and the patch is under it.
-  claim if @paper.current != old @paper.current {
-    old @stage is :brushing(_) and @spinner.is_patch_at_brush()
-  }
-
-  // The join is then judged by the patch's true speed, and by the weaker of the two papers.
+  // A new join is judged by the patch's true speed, and by the weaker of the two papers.
   claim if @paper.current != old @paper.current {
     @stage is :settling(join, 0) and is_true_account(join, old @paper, self)
   }
@@ -185,7 +195,6 @@ pub fn Shift.tick(edit self) -> Event? {
   }
 
   claim @joins.size == old @joins.size + (if result == :held { 1 } else { 0 })
-  claim @paper.rolls == old @paper.rolls
   claim if old @is_over() { identical(self, old self) }
 
   if @is_over() { return none }

@@ -74,6 +74,40 @@ test "a roll that's too slow or too fast tears the web" {
   expect shift.stage is :torn(_) and shift.joins.is_empty()
 }
 
+fn after_joining(first: Roll, fresh: Roll, pace: spinner.Pace) -> Shift {
+  var shift = Shift(20, [first, fresh])
+  shift.spinner.pace = pace
+  join_at(edit shift, pace)
+  run_to_end(edit shift)
+  shift
+}
+
+// Either speed makes a jerk of 525 N, on top of the 400 N of ordinary running.
+test "a join holds at just the weaker paper's strength, and tears if that's a newton less" {
+  pace = each(8950, 11_500)
+  (strength, joins_held) = each((925, 1), (924, 0))
+  (weak, stout) = (Roll { length: 20_000, strength }, Roll { length: 20_000, strength: 1200 })
+  expect after_joining(weak, stout, pace).joins.size == joins_held
+  expect after_joining(stout, weak, pace).joins.size == joins_held
+}
+
+// A jerk of 500 N is all that this paper can take. Each patch is halfway between the fat side and
+// the thin one, so the joins differ only in which of those comes round during the jerk.
+test "a lopsided roll's tug adds to the jerk, or takes from it" {
+  true_roll = Roll { length: 20_000 }
+  fat_side_first = Roll { ..true_roll, bulge: 40, fat_side: 1_000_000 }
+  thin_side_first = Roll { ..true_roll, bulge: 40, fat_side: 3_000_000 }
+  expect after_joining(true_roll, true_roll, 9000).joins.map(join => join.peak) == [900]
+  expect after_joining(true_roll, fat_side_first, 9000).stage is :torn(_)
+  expect after_joining(true_roll, thin_side_first, 9000).joins.map(join => join.peak < 900)
+    == [true]
+}
+
+test "a lopsided roll tugs at the sheet in ordinary running too" {
+  (fat_side, tension) = each((0, 480), (1_000_000, 400), (2_000_000, 320))
+  expect two_rolls(first: Roll { length: 50_000, bulge: 40, fat_side }).tension() == tension
+}
+
 test "a join that good paper would survive tears a creased layer" {
   var shift = two_rolls(first: Roll { length: 50_000, creases: [Span { from: 0, to: 40_000 }] })
   join_at(edit shift, 9250)

@@ -45,7 +45,12 @@ pub fn Spinner.step(self, stride: Stride) -> Size {
 
 pub fn Spinner.turn(edit self, stride: Stride) { @angle = turned(@angle, @step(stride)) }
 
-pub fn Spinner.is_patch_at_brush(self) -> Bool { @angle < patch_angle }
+pub fn Spinner.is_patch_at_brush(self) -> Bool {
+  // Less than the patch's own length has gone by since its leading edge did.
+  claim result == (@angle / 1000 < join_length)
+
+  @angle < patch_angle
+}
 
 // The stretch of the roll that the brush would meet in this many ticks.
 pub fn Spinner.reach(self, stride: Stride, ticks: Int) -> Reach? {
