@@ -1,7 +1,7 @@
 // The week's six newspapers. Each brings a new difficulty, and deals its rolls afresh every time.
 import random { Rng }
 import ./paper { press_length }
-import ./roll { Bulge, Roll, Strength, full_turn }
+import ./roll { Bulge, Roll, Strength, full_turn, girth }
 import ./shift { Shift }
 import ./spinner { Stride, ticks_a_second }
 import ./web { Span, page_length }
@@ -39,6 +39,11 @@ fn Edition.roll_lengths(self) -> List<Size> {
 }
 
 pub fn Edition.deal(self, seed: Int) -> Shift {
+  // No deal is easier than its edition, or harder.
+  claim result.stride == @stride and result.paper.rolls.size == @joins + 1
+  claim every roll in result.paper.rolls { roll.strength == @strength and roll.bulge == @bulge }
+  claim every number in 0..@joins { is_creased_as(@creasing, result.paper.rolls[number].creases) }
+
   var rng = random.new(seed), rolls = List<Roll>()
   for number, length in @roll_lengths() {
     rolls.push(Roll {
@@ -55,7 +60,22 @@ pub fn Edition.deal(self, seed: Int) -> Shift {
   Shift(@stride, rolls)
 }
 
+// Creases start at the core, and bands leave more than a turn's worth of smooth paper to aim for.
+spec fn is_creased_as(creasing: Creasing, creases: [Span]) -> Bool {
+  match (creasing, creases) {
+    (:smooth, []) => true
+    (:at_core, [core]) => core.from == 0 and core.to >= 4000
+    (:in_bands, [core, band]) => core.from == 0
+      and core.to >= 2000
+      and band.from - core.to > girth
+      and band.to - band.from >= 3000
+    else => false
+  }
+}
+
 fn creases(creasing: Creasing, edit rng: Rng) -> List<Span> {
+  claim is_creased_as(creasing, result)
+
   match creasing {
     :smooth => []
     :at_core => [Span { from: 0, to: rng.between(4000, 8000) }]

@@ -9,6 +9,64 @@ test "Monday has 114.4 meters of paper, which would make 286 pages" {
   expect [0, 245, 246, 265, 266].map(copies => Edition.monday.stars_for(copies)) == [1, 1, 2, 2, 3]
 }
 
+// Each row is the press's speed in millimeters a second, the number of rolls, the paper's strength,
+// the bulge, and how many creased stretches there are on a roll that has to be changed.
+table difficulty(edition: Edition) -> (Int, Int, Int, Int, Int) {
+  :monday    => (3600, 3, 1000, 0, 0)
+  :tuesday   => (3800, 4, 860, 0, 1)
+  :wednesday => (4000, 4, 900, 35, 0)
+  :thursday  => (4200, 5, 740, 0, 2)
+  :friday    => (5000, 5, 860, 25, 1)
+  :saturday  => (5400, 6, 780, 30, 2)
+}
+
+test "every deal has its edition's difficulty" (seed: Int) {
+  for edition in Edition.all {
+    (speed, roll_count, strength, bulge, crease_count) = difficulty(edition)
+    shift = edition.deal(seed)
+    rolls = shift.paper.rolls
+    expect shift.stride * ticks_a_second == speed and rolls.size == roll_count
+    expect rolls.all(roll => roll.strength == strength and roll.bulge == bulge)
+    expect rolls[..roll_count - 1].all(roll => roll.creases.size == crease_count)
+  }
+}
+
+test "creases lie where a daring player meets them" (seed: Int) {
+  for roll in Edition.friday.deal(seed).paper.rolls[..4] {
+    [core] = roll.creases else panic("a creased core is one stretch")
+    expect core.from == 0 and 4000 <= core.to <= 8000
+  }
+
+  for roll in Edition.saturday.deal(seed).paper.rolls[..5] {
+    [core, band] = roll.creases else panic("bands are two stretches")
+    expect core.from == 0 and 2000 <= core.to <= 5000
+    expect 5000 <= band.from - core.to <= 7000 and 3000 <= band.to - band.from <= 6000
+  }
+}
+
+// If these were always the same, a player could learn just when to let go.
+test "the patch, the fat side and the creases differ from deal to deal" {
+  rolls = List.filled_by(40, seed => Edition.saturday.deal(seed).paper.rolls[1])
+  expect Set.of(rolls.map(roll => roll.fat_side * 4 / full_turn)).size == 4
+  expect Set.of(rolls.map(roll => roll.loaded_at)).size > 30
+  expect Set.of(rolls.map(roll => roll.creases)).size > 30
+}
+
+test "a stray tap at the start never makes a join" (edition: Edition, seed: Int) {
+  var shift = edition.deal(seed)
+  shift.hold()
+  for _ in 0..20 { _ = shift.tick() }
+  shift.release()
+  for _ in 0..spinner.brush_ticks { _ = shift.tick() }
+  expect shift.stage is :ready
+}
+
+// The rolls last 30, 40, 40, 53, 53 and 64 seconds, and there's 6.4 m more in the press.
+test "each edition's stars allow 20 pages for a join, and then 10" {
+  expect Edition.all.map(edition => edition.targets())
+    == [(246, 266), (336, 366), (356, 386), (492, 532), (598, 638), (780, 830)]
+}
+
 test "the week ends on Saturday" {
   expect Edition.monday.next() == :tuesday and Edition.saturday.next() is none
 }
