@@ -4,9 +4,13 @@ import ./desk { Desk }
 import ./game
 import ./menu { Briefing, Week }
 import ./report { Report }
+import ./run { Run }
 import ./sound
 import ./stage { Stage }
 import ./words
+
+// However long a frame took, nothing on the page moves the press more than a tenth of a second.
+claim before Run.advance(seconds: step) { step <= 0.1 }
 
 fn key_down(event: KeyEvent) {
   if not game.is_on_shift { return }

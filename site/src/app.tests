@@ -1,5 +1,5 @@
 import test_tabs { css, wait }
-import ./helpers { cue, make_join, open_game, start_monday, wait_for_cue, wait_for_green }
+import ./helpers { account, cue, make_join, open_game, start_monday, wait_for_cue, wait_for_green }
 
 with test_tabs
 
@@ -86,6 +86,27 @@ test "the tap that ends a pause doesn't bring the brush down" {
   tab.click("Pause")
   tab.click("Press to carry on")
   expect not tab.is_visible("Press stopped") and cue(tab).starts_with("Wait.")
+}
+
+// A tenth of a second is 0.36 m of Monday's paper, so ten such frames make nine pages.
+test "a slow frame moves the press by only a tenth of a second" {
+  frames_a_second = each(1, 4, 8)
+  tab = start_monday()
+  tab.set_frame_rate(frames_a_second)
+  wait(10s / frames_a_second)
+  expect account(tab, ".desk")[0] == "3.6 m"
+}
+
+test "the press doesn't make up for the time that it was paused" {
+  tab = start_monday()
+  wait(1s)
+  tab.hide()
+  wait(20s)
+  tab.show()
+  wait(1s)
+  tab.click("Press to carry on")
+  wait(1s)
+  expect account(tab, ".desk")[0] == "7.2 m"
 }
 
 test "a shift can be given up, and another edition chosen" {

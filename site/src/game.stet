@@ -44,7 +44,7 @@ pub fn start(edition: Edition) {
 }
 
 pub fn advance(frame_seconds: F64) {
-  seconds = min(frame_seconds, longest_frame)
+  seconds = frame_seconds.min_ignoring_nan(longest_frame)
   match @phase {
     :paused => return
     :playing => play(seconds)
