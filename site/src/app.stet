@@ -3,11 +3,14 @@ import icons { Icon }
 import ./desk { Desk }
 import ./game
 import ./menu { Briefing, Week }
+import ./picture/ink { CanvasLettering, Lettering }
 import ./report { Report }
 import ./run { Run }
 import ./sound
 import ./stage { Stage }
 import ./words
+
+with Lettering = CanvasLettering {}
 
 // However long a frame took, nothing on the page moves the press more than a tenth of a second.
 claim before Run.advance(seconds: step) { step <= 0.1 }

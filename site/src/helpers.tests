@@ -1,5 +1,6 @@
 // Ways for a page test to play the game.
 import test_tabs { BrowserTab, becomes_true, css, open_tab, wait }
+import ./picture/ink { Lettering, Pen, Point }
 
 // Ten frames a second is the fewest at which the press still keeps time. Reduced motion keeps
 // the report from spinning in, which it does in real time and not in the test's.
@@ -7,6 +8,13 @@ pub fn open_game() -> BrowserTab {
   tab = open_tab("/")
   tab.set_frame_rate(10)
   tab.set_reduced_motion(true)
+  tab
+}
+
+pub fn open_with_saved(records: Str) -> BrowserTab {
+  tab = open_game()
+  tab.store(:local, "flying-splice.records", records)
+  tab.reload()
   tab
 }
 
@@ -36,6 +44,14 @@ pub fn make_join(tab: BrowserTab) {
   wait_for_cue(tab, "Stuck!")
 }
 
+// Taps the button twice a second. The fresh roll doesn't move, so each tap only scuffs the sheet.
+pub fn scuff(tab: BrowserTab, taps: Int) {
+  for _ in 0..taps {
+    tab.press("space")
+    wait(500ms)
+  }
+}
+
 // The printed, wasted, remaining and supplied paper that a part of the page shows.
 pub fn account(tab: BrowserTab, within: Str) -> List<Text> {
   tab.texts(css("{within} .account dd"))
@@ -54,4 +70,18 @@ pub fn print_monday(tab: BrowserTab) {
 pub fn numbers_in(tab: BrowserTab, selector: Str) -> List<Int> {
   spaced = tab.texts(css(selector))[0].bytes.map(byte => if byte.is_digit() { byte } else { ' ' })
   spaced.utf8_lossy().split(' ').list().filter_map(word => word.to_int())
+}
+
+// This takes the canvas's labels in place of drawing them, for `lettered_at` to read.
+pub data Reader {}
+
+pub Reader is Lettering {
+  fn write(self, _pen: Pen, _text: Str, _place: Point) {}
+}
+
+// The latest label that was written at this place in the picture.
+pub fn lettered_at(x: F64, y: F64) -> Text {
+  call = Lettering.write.calls.last_where(call => call.args.place == ink.at(x, y))
+    else panic("nothing has been lettered at ({x}, {y})")
+  call.args.text
 }

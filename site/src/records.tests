@@ -1,16 +1,9 @@
 import test_tabs { BrowserTab, css, wait }
 import ./helpers {
-  numbers_in, open_game, print_monday, start_monday, wait_for_cue, wait_for_report,
+  numbers_in, open_game, open_with_saved, print_monday, start_monday, wait_for_cue, wait_for_report,
 }
 
 with test_tabs
-
-fn open_with_saved(text: Str) -> BrowserTab {
-  tab = open_game()
-  tab.store(:local, "flying-splice.records", text)
-  tab.reload()
-  tab
-}
 
 fn shown(tab: BrowserTab) -> List<Text> { tab.texts(css(".record")) }
 

@@ -1,6 +1,6 @@
 // These read the drawing back, a pixel at a time.
 import test_tabs { BrowserTab, becomes_true, css, wait }
-import ./helpers { make_join, open_game, start_monday, wait_for_cue, wait_for_green }
+import ./helpers { make_join, open_game, scuff, start_monday, wait_for_cue, wait_for_green }
 import ./picture/ink
 import ./picture/room
 
@@ -91,6 +91,24 @@ test "the bundles grow with the count" {
   wait(6s)
   expect color(tab, 1060.0, 556.0) == ink.paper
   expect color(tab, 1154.0, 581.0) != ink.paper
+}
+
+// Of the 58 pages that are cut in 6.5 seconds, 12 are spoiled. So there's no second bundle yet.
+test "spoiled pages stay out of the bundles" {
+  tab = start_monday()
+  scuff(tab, 6)
+  wait(3500ms)
+  expect color(tab, 1106.0, 581.0) != ink.paper
+  wait(1500ms)
+  expect color(tab, 1106.0, 581.0) == ink.paper
+}
+
+// What the labels say is read in counts.tests, which keeps them off the canvas.
+test "the labels are really drawn" {
+  tab = start_monday()
+  wait(200ms)
+  across_the_folder = List.filled_by(40, step => color(tab, 1000.0 + 2.0 * F64(step), 366.0))
+  expect across_the_folder.has(ink.paper) and across_the_folder.has(ink.panel)
 }
 
 // At the speed of Monday's press, 1.44 m of a 4 m roll passes while the brush is down.

@@ -107,5 +107,16 @@ pub fn label(
   pen.text_align = align
   pen.text_baseline = :middle
   pen.fill_style = color
-  pen.fill_text(text, place.x, place.y)
+  Lettering.write(pen, text, place)
+}
+
+// Labels reach the canvas through this port, so that a test can read what they say.
+pub port Lettering {
+  write(pen: Pen, text: Str, place: Point)
+}
+
+pub data CanvasLettering {}
+
+pub CanvasLettering is Lettering {
+  fn write(self, pen: Pen, text: Str, place: Point) { pen.fill_text(text, place.x, place.y) }
 }

@@ -1,0 +1,77 @@
+// Pages containing a join never count as good copies. These follow that rule to each place where
+// the page gives a count, on shifts in which some of the pages are spoiled.
+import test_tabs { BrowserTab, css, wait }
+import ./helpers {
+  Reader, account, lettered_at, make_join, numbers_in, open_with_saved, print_monday, scuff,
+  start_monday, wait_for_report,
+}
+import ./picture/ink { Lettering }
+
+with test_tabs, Lettering = Reader {}
+
+fn folder_counter() -> Text { lettered_at(1038.0, 366.0) }
+
+fn bin_counter() -> Text { lettered_at(964.0, 548.0) }
+
+// The ledger's printed paper is proved to be that of the good pages, which are 0.4 m each.
+fn pages_printed(tab: BrowserTab, within: Str) -> Int {
+  [meters, tenths] = numbers_in(tab, "{within} .printed dd") else panic("the ledger has no figure")
+  (10 * meters + tenths) / 4
+}
+
+// Monday's press cuts nine pages a second, so it has cut 112 after 12.5 seconds.
+test "the pages with a join in them go on the bin's counter, and on no other" {
+  set_time_limit(120s)
+  tab = start_monday()
+  started = Clock.now()
+  make_join(tab)
+  wait(started + 12_500ms - Clock.now())
+
+  copies = pages_printed(tab, ".desk")
+  expect 100 <= copies < 112
+  expect tab.texts(css(".count p")) == ["{copies} good copies"]
+  expect (folder_counter(), bin_counter()) == ("0{copies}", "{112 - copies}")
+}
+
+// Each of these scuffs lies across two pages, and 58 have been cut after 6.5 seconds.
+test "so do the pages that a brush has scuffed" {
+  set_time_limit(120s)
+  tab = start_monday()
+  wait(200ms)
+  expect (folder_counter(), bin_counter()) == ("0001", "0")
+  scuff(tab, 6)
+  wait(3300ms)
+  expect tab.texts(css(".count p")) == ["46 good copies"]
+  expect (folder_counter(), bin_counter()) == ("0046", "12")
+  expect account(tab, ".desk") == ["18.4 m", "4.8 m", "91.2 m", "114.4 m"]
+}
+
+test "a wreck's report leaves the spoiled pages out of the copies that got out" {
+  set_time_limit(120s)
+  tab = start_monday()
+  scuff(tab, 6)
+  wait_for_report(tab)
+  expect tab.has_text(css(".lead"), "Only 78 copies got out.")
+  expect (folder_counter(), bin_counter()) == ("0078", "12")
+}
+
+// The scuffs leave the count so near to a second star that the joined pages alone would earn it.
+test "the headline, the stars and the record go by the good copies" {
+  set_time_limit(120s)
+  tab = open_with_saved(`{"best":{"monday":245}}`)
+  tab.click(css(".week button", showing: "Parish Gazette"))
+  tab.click("Start the press")
+  scuff(tab, 3)
+  print_monday(tab)
+  [_, _, joined, smudged] = numbers_in(tab, ".lead") else panic("the story gives no losses")
+  copies = pages_printed(tab, "dialog")
+  expect copies < 245 and copies + joined >= 246 and smudged >= 6
+
+  expect tab.texts(css("dialog h2")) == ["{copies} copies hit the street"]
+  expect tab.texts(css("dialog .stars")) == ["★☆☆"]
+  expect tab.attribute(css("dialog .stars"), "aria-label") == "1 of 3 stars"
+  expect tab.is_visible("Your record is 245.")
+  expect (folder_counter(), bin_counter()) == ("0{copies}", "{joined + smudged}")
+  tab.click("All editions")
+  expect tab.texts(css(".record"))[0] == "★☆☆ best 245"
+}
