@@ -3,7 +3,7 @@
 import test_tabs { BrowserTab, css, wait }
 import ./helpers {
   Reader, account, lettered_at, make_join, numbers_in, open_with_saved, print_monday, scuff,
-  start_monday, wait_for_report,
+  start_monday, wait_for_cue, wait_for_green, wait_for_report,
 }
 import ./picture/ink { Lettering }
 
@@ -74,4 +74,23 @@ test "the headline, the stars and the record go by the good copies" {
   expect (folder_counter(), bin_counter()) == ("0{copies}", "{joined + smudged}")
   tab.click("All editions")
   expect tab.texts(css(".record"))[0] == "★☆☆ best 245"
+}
+
+// The fresh roll takes 3.9 seconds to match the press, and then gains 6% a second.
+test "the picture's other figures follow the shift" {
+  set_time_limit(120s)
+  tab = start_monday()
+  tab.key_down("space")
+  wait(5s)
+  expect lettered_at(30.0, 25.0) == "18.0 m ON THE ROLL"
+  expect (lettered_at(368.0, 166.0), lettered_at(368.0, 185.0)) == ("106%", "SAFE")
+  expect lettered_at(812.0, 530.0) == "ROLL 1 OF 3"
+
+  wait_for_green(tab)
+  tab.key_up("space")
+  wait_for_cue(tab, "The join held.")
+  expect lettered_at(812.0, 530.0) == "ROLL 2 OF 3" and lettered_at(0.0, -11.0) == "ROUGH"
+  stamp = lettered_at(0.0, 20.0)
+  wait_for_report(tab)
+  expect stamp == "{tab.texts(css("dialog tbody td:nth-child(4)"))[0]} left on the core"
 }

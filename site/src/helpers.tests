@@ -81,7 +81,9 @@ pub Reader is Lettering {
 
 // The latest label that was written at this place in the picture.
 pub fn lettered_at(x: F64, y: F64) -> Text {
-  call = Lettering.write.calls.last_where(call => call.args.place == ink.at(x, y))
-    else panic("nothing has been lettered at ({x}, {y})")
-  call.args.text
+  latest = Lettering.write.calls.last_where(call => {
+    call.args.place.x.round() == x and call.args.place.y.round() == y
+  })
+
+  latest?.args.text else panic("nothing has been lettered at ({x}, {y})")
 }

@@ -28,6 +28,19 @@ test "a worse shift leaves the record standing" {
   expect shown(tab)[..3] == ["★★★ best 280", "★☆☆ best 5", "☆☆☆"]
 }
 
+test "a better shift takes the record, and keeps what another tab has saved meanwhile" {
+  set_time_limit(120s)
+  tab = open_with_saved(`{"best":{"monday":100}}`)
+  tab.click(css(".week button", showing: "Parish Gazette"))
+  tab.click("Start the press")
+  tab.store(:local, "flying-splice.records", `{"best":{"monday":200,"tuesday":340}}`)
+  print_monday(tab)
+  copies = numbers_in(tab, "dialog h2")[0]
+  expect tab.is_visible("A new record, up from 200!")
+  tab.reload()
+  expect shown(tab)[..3] == ["★★☆ best {copies}", "★★☆ best 340", "☆☆☆"]
+}
+
 test "neither a demonstration nor a wreck sets a record" {
   set_time_limit(120s)
   tab = open_game()

@@ -1,0 +1,29 @@
+import ./rules/paper { press_length }
+import ./rules/roll { Roll }
+
+// This paper's safe band is from 90% to 114.28%. The spin-up takes 789 ticks, which is 15.78 m.
+fn ready_shift(left: Size) -> Shift {
+  Shift(20, [Roll { length: press_length + left }, Roll { length: 20_000 }])
+}
+
+// The cue's first word, once the roll has this pace. It gains 3 in a tick, so it may have 2 more.
+fn cue_at(pace: Int) -> Text {
+  var shift = ready_shift(40_000)
+  shift.hold()
+  while shift.spinner.pace < pace { _ = shift.tick() }
+  cue(shift).cut(' ').0
+}
+
+test "the cue says to let go only at a speed that will hold" {
+  expect [8997, 9000, 9747, 9750, 11_426, 11_429].map(pace => cue_at(pace))
+    == ["Keep", "Nearly.", "Nearly.", "Let", "Let", "Too"]
+}
+
+test "the cue says to hold while there's still time" {
+  expect [21_781, 21_780, 15_781, 15_780].map(left => cue(ready_shift(left))) == [
+    "Wait. What's left on the old roll will be wasted.",
+    "Hold to spin up the fresh roll, or wait if you dare.",
+    "Hold to spin up the fresh roll, or wait if you dare.",
+    "Hold now!",
+  ]
+}
