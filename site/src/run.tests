@@ -10,3 +10,13 @@ test "the old hand joins every roll of a demonstration" {
   events = run.advance(60.0).filter(event => event != :patch_passed)
   expect events == [:stuck, :held, :stuck, :held, :stuck, :held, :ended]
 }
+
+test "the last roll goes by three times as fast, and no other part of a shift does" {
+  var run = Run(:monday, 1, is_demo: true)
+  while not run.shift.is_over() {
+    (stage, travel) = (run.shift.stage, run.travel())
+    _ = run.advance(0.125)
+    if run.shift.is_over() { break }
+    expect run.travel() - travel == (if stage is :last_roll { 1350.0 } else { 450.0 })
+  }
+}

@@ -228,6 +228,8 @@ spec fn is_true_account(join: Join, before: Paper, shift: Shift) -> Bool {
   join.stub == shift.paper.stubs - before.stubs
     and join.slip == full_pace - shift.spinner.patch_pace(fresh)
     and join.strength == min(old_strength, fresh_strength)
+    and join.is_creased == (old_strength < before.running_roll().strength)
+    and shift.running_angle == shift.spinner.angle
 }
 
 fn Shift.is_last_roll_through(self) -> Bool {

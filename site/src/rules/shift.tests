@@ -150,6 +150,24 @@ test "letting go does nothing unless the button was held and a roll is ready" {
   expect shift.stage is :loading(0)
 }
 
+test "the next roll is ready 0.8 seconds after a join has held, and is standing still" {
+  var shift = Shift(20, List.filled(3, Roll { length: 50_000 }))
+  join_at(edit shift, full_pace)
+  run(edit shift, settling_ticks + 159)
+  expect shift.stage is :loading(_)
+  run(edit shift, 1)
+  expect shift.stage is :ready and shift.spinner.pace == 0
+}
+
+test "a roll that's too fast keeps its speed under the brush, and slows down after a miss" {
+  var shift = about_to_join(12_000, 500_000, 40_000)
+  shift.release()
+  run(edit shift, brush_ticks)
+  expect shift.stage is :ready and shift.spinner.pace == 12_000
+  run(edit shift, 200)
+  expect shift.spinner.pace == 10_800
+}
+
 fn about_to_join(pace: spinner.Pace, angle: Angle, left: Size) -> Shift {
   var shift = two_rolls(first: Roll { length: press_length + left })
   shift.spinner = Spinner { pace, angle }
