@@ -43,6 +43,14 @@ test "a stray tap misses the patch, and the shift goes on" {
   make_join(tab)
 }
 
+test "a right click doesn't work the press" {
+  tab = start_monday()
+  tab.right_click(css("canvas"))
+  expect cue(tab).starts_with("Wait.")
+  tab.click(css("canvas"))
+  expect cue(tab) == "The brush is down…"
+}
+
 test "with two holds at once, the brush waits for the second to end" {
   tab = start_monday()
   tab.key_down("space")
@@ -119,6 +127,7 @@ test "a shift can be given up, and another edition chosen" {
   tab.click("Start the press")
   expect tab.texts(css(".dateline")) == ["Wednesday's Turf Times"]
   expect tab.is_visible("Hold to spin")
+  expect tab.texts(css(".desk .targets")) == ["★★ at 356 · ★★★ at 386"]
 }
 
 test "the demonstration behind the menu plays itself, and takes no input" {

@@ -3,7 +3,7 @@
 import test_tabs { BrowserTab, css, wait }
 import ./helpers {
   Reader, account, lettered_at, make_join, numbers_in, open_with_saved, print_monday, scuff,
-  start_monday, wait_for_cue, wait_for_green, wait_for_report,
+  start_edition, start_monday, wait_for_cue, wait_for_green, wait_for_report,
 }
 import ./picture/ink { Lettering }
 
@@ -58,9 +58,7 @@ test "a wreck's report leaves the spoiled pages out of the copies that got out" 
 // The scuffs leave the count so near to a second star that the joined pages alone would earn it.
 test "the headline, the stars and the record go by the good copies" {
   set_time_limit(120s)
-  tab = open_with_saved(`{"best":{"monday":245}}`)
-  tab.click(css(".week button", showing: "Parish Gazette"))
-  tab.click("Start the press")
+  tab = start_edition(open_with_saved(`{"best":{"monday":245}}`), "Parish Gazette")
   scuff(tab, 3)
   print_monday(tab)
   [_, _, joined, smudged] = numbers_in(tab, ".lead") else panic("the story gives no losses")

@@ -1,6 +1,7 @@
 // Ways for a page test to play the game.
 import test_tabs { BrowserTab, becomes_true, css, open_tab, wait }
 import ./picture/ink { Lettering, Pen, Point }
+import ./picture/room
 
 // Ten frames a second is the fewest at which the press still keeps time. Reduced motion keeps
 // the report from spinning in, which it does in real time and not in the test's.
@@ -20,6 +21,12 @@ pub fn open_with_saved(records: Str) -> BrowserTab {
 
 pub fn start_monday() -> BrowserTab {
   tab = open_game()
+  tab.click("Start the press")
+  tab
+}
+
+pub fn start_edition(tab: BrowserTab, title: Str) -> BrowserTab {
+  tab.click(css(".week button", showing: title))
   tab.click("Start the press")
   tab
 }
@@ -71,6 +78,16 @@ pub fn numbers_in(tab: BrowserTab, selector: Str) -> List<Int> {
   spaced = tab.texts(css(selector))[0].bytes.map(byte => if byte.is_digit() { byte } else { ' ' })
   spaced.utf8_lossy().split(' ').list().filter_map(word => word.to_int())
 }
+
+// The color at a place in the picture, written as it is in ink.stet.
+pub fn color(tab: BrowserTab, x: F64, y: F64) -> Text {
+  scale = tab.bounding_box(css("canvas")).height / room.height
+  pixel = tab.color_at(css("canvas"), x * scale, y * scale)
+  "#{pixel.r.hex(2)}{pixel.g.hex(2)}{pixel.b.hex(2)}"
+}
+
+// The arc has a radius of 110 around the fresh roll's spindle, which is at (368, 403).
+pub fn arc_color(tab: BrowserTab) -> Text { color(tab, 290.5, 325.5) }
 
 // This takes the canvas's labels in place of drawing them, for `lettered_at` to read.
 pub data Reader {}

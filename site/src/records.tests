@@ -1,6 +1,7 @@
 import test_tabs { BrowserTab, css, wait }
 import ./helpers {
-  numbers_in, open_game, open_with_saved, print_monday, start_monday, wait_for_cue, wait_for_report,
+  numbers_in, open_game, open_with_saved, print_monday, start_edition, start_monday, wait_for_cue,
+  wait_for_report,
 }
 
 with test_tabs
@@ -19,9 +20,7 @@ test "a delivered edition is remembered, and the page then opens on the next" {
 
 test "a worse shift leaves the record standing" {
   set_time_limit(120s)
-  tab = open_with_saved(`{"best":{"monday":280,"tuesday":5}}`)
-  tab.click(css(".week button", showing: "Parish Gazette"))
-  tab.click("Start the press")
+  tab = start_edition(open_with_saved(`{"best":{"monday":280,"tuesday":5}}`), "Parish Gazette")
   print_monday(tab)
   expect tab.is_visible("Your record is 280.")
   tab.click("All editions")
@@ -30,9 +29,7 @@ test "a worse shift leaves the record standing" {
 
 test "a better shift takes the record, and keeps what another tab has saved meanwhile" {
   set_time_limit(120s)
-  tab = open_with_saved(`{"best":{"monday":100}}`)
-  tab.click(css(".week button", showing: "Parish Gazette"))
-  tab.click("Start the press")
+  tab = start_edition(open_with_saved(`{"best":{"monday":100}}`), "Parish Gazette")
   tab.store(:local, "flying-splice.records", `{"best":{"monday":200,"tuesday":340}}`)
   print_monday(tab)
   copies = numbers_in(tab, "dialog h2")[0]

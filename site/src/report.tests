@@ -55,6 +55,7 @@ test "after a roll runs out, the same edition can be run again from the start" {
   expect tab.texts(css(".lead"))
     == ["Roll 1 ran out before a patch met the sheet. Only 90 copies got out."]
   expect account(tab, "dialog") == ["36.0 m", "6.4 m", "72.0 m", "114.4 m"]
+  expect tab.texts(css("dialog footer button")) == ["All editions", "Run it again"]
   tab.click("Run it again")
   expect account(tab, ".desk") == ["0.0 m", "0.0 m", "114.4 m", "114.4 m"]
   expect tab.is_focused("Hold to spin")

@@ -1,20 +1,12 @@
 // These read the drawing back, a pixel at a time.
 import test_tabs { BrowserTab, becomes_true, css, wait }
-import ./helpers { make_join, open_game, scuff, start_monday, wait_for_cue, wait_for_green }
+import ./helpers {
+  arc_color, color, make_join, open_game, scuff, start_edition, start_monday, wait_for_cue,
+  wait_for_green,
+}
 import ./picture/ink
-import ./picture/room
 
 with test_tabs
-
-// The color at a place in the picture, written as it is in ink.stet.
-fn color(tab: BrowserTab, x: F64, y: F64) -> Text {
-  scale = tab.bounding_box(css("canvas")).height / room.height
-  pixel = tab.color_at(css("canvas"), x * scale, y * scale)
-  "#{pixel.r.hex(2)}{pixel.g.hex(2)}{pixel.b.hex(2)}"
-}
-
-// The arc has a radius of 110 around the fresh roll's spindle, which is at (368, 403).
-fn arc_color(tab: BrowserTab) -> Text { color(tab, 290.5, 325.5) }
 
 test "the arc is amber, then green and then red as the roll speeds up" {
   tab = start_monday()
@@ -70,17 +62,18 @@ test "the needle comes upright at the speed of the press" {
 }
 
 // Tuesday's paper takes 860 N, or 645 N where it's creased, which is at least its last 4 m. On the
-// scale those are at heights of 362 and 397.
-test "creases show on the strip, and bring the red zone down when they reach the brush" {
-  tab = open_game()
-  tab.click(css(".week button", showing: "Evening Echo"))
-  tab.click("Start the press")
+// scale those are at heights of 362 and 397. On the dial, 93% is safe only for the stronger.
+test "creases show on the strip, and narrow the gauges' safe zones when they reach the brush" {
+  on_the_dial = ink.at(368.0, 144.0).toward(-0.105, 45.0)
+  tab = start_edition(open_game(), "Evening Echo")
   wait(1s)
   expect [355.0, 370.0].map(y => color(tab, 652.0, y)) == [ink.danger, ink.panel]
   expect color(tab, 640.0, 42.0) == ink.paper
+  expect color(tab, on_the_dial.x, on_the_dial.y) == "#1f9459"
   wait(8200ms)
   expect [390.0, 405.0].map(y => color(tab, 652.0, y)) == [ink.danger, ink.panel]
   expect color(tab, 640.0, 42.0) == "#e8b88a"
+  expect color(tab, on_the_dial.x, on_the_dial.y) == ink.unlit
 }
 
 // At nine copies a second, the first bundle of fifty is tied before six seconds are up.
@@ -158,4 +151,25 @@ test "a join can be seen going through the press" {
   make_join(tab)
   expect not is_pink_entering_the_press(tab)
   expect becomes_true(1500ms, () => is_pink_entering_the_press(tab))
+}
+
+fn has_pink_page(tab: BrowserTab, left_edge: F64) -> Bool {
+  List
+    .filled_by(30, spot => color(tab, left_edge + 9.0 * F64(spot % 5), 450.0 + 9.0 * F64(spot / 5)))
+    .has(ink.patch)
+}
+
+// A join takes 1.8 seconds to reach the folder.
+test "a page with a join in it flies to the bin, and not to the bundles" {
+  set_time_limit(120s)
+  tab = start_monday()
+  make_join(tab)
+  wait(1800ms)
+  sightings = List.filled_by(8, _ => {
+    wait(100ms)
+    (has_pink_page(tab, 960.0), has_pink_page(tab, 1050.0))
+  })
+
+  expect sightings.any(((over_bin, _)) => over_bin)
+  expect not sightings.any(((_, over_bundles)) => over_bundles)
 }

@@ -1,3 +1,6 @@
+import ./rules/edition { Edition }
+import ./rules/old_hand
+
 test "a join's row gives its speed, its pull and its stub" {
   join = Join { slip: -380, strength: 675, is_creased: true, bulge: 0, stub: 1290, peak: 533 }
   expect row(2, join, words.verdict(join)) == JoinRow {
@@ -27,4 +30,14 @@ test "a verdict goes by the match and by the stub" {
 test "a tie isn't a new record" {
   expect [249, 250, 251].map(copies => against_record(copies, 250))
     == ["Your record is 250.", "That equals your record.", "A new record, up from 250!"]
+}
+
+test "the story says which roll ran out" {
+  var shift = Edition.monday.deal(1)
+  while not shift.is_over() {
+    if shift.joins.is_empty() { old_hand.work(edit shift, 6000) }
+    _ = shift.tick()
+  }
+
+  expect lead(shift).starts_with("Roll 2 ran out")
 }
