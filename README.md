@@ -14,31 +14,43 @@ It's written in Stet, whose pages are experimental. It has only been tried in Ch
 2. **Hold** Space, the big button or the picture. The fresh roll takes about four seconds to match the press, and then runs past it.
 3. **Let go** while the pink patch is in the green arc. The brush comes down for 0.4 seconds, and the patch has to pass under it.
 
-Green means that the join will hold. Just outside the green is a gamble, and more than 2.5% from a match smudges pages even if it holds. A miss scuffs a page or two, and you can hold again. A tear, or a roll that runs out, ends the shift.
+Let go with the patch in the green arc, which is when the button lights, and the join will hold. The arc shrinks on the last of the old roll, so it leaves out a patch that would arrive too late. A speed just outside the green is a gamble, and more than 2.5% from a match smudges at least a page even if it holds. A miss scuffs a page or two, and you can hold again. A tear, or a roll that runs out, ends the shift.
 
 Creased layers have three quarters of their paper's strength. A lopsided roll tugs at the sheet once a turn, and its patch may be faster or slower than the needle and the flag suggest.
 
-Escape pauses, and so does leaving the window. The browser keeps your best count for each edition that you've finished.
+Escape pauses, and so does leaving the window. Below ten frames a second the press slows down, so that it never leaps ahead of you. The browser keeps your best count for each edition that you've finished.
 
 ## The rules that it keeps
 
 These are proved, for any rolls and any use of the button.
 
 - **Printed, wasted and remaining paper always add up to the whole length supplied,** and none of them is negative. Paper that's inside the press counts as remaining until it's cut into pages, or swept out as waste when the shift ends. The figures that are worked out for the page add up too, after they're rounded to tenths of a meter.
-- **A join holds only if the patch makes contact and the tension stays within that paper's strength.** The roll changes only while the brush is down and the patch is under it. The join is judged by the patch's own speed and by the weaker of the two papers, creases included, at every step until the spring has settled.
-- **Pages containing a join never count as good copies,** even if they have just a millimeter of it.
+- **A join holds only if the patch makes contact and the tension stays within that paper's strength.** The roll changes only while the brush is down and the patch is under it, and the brush comes down only when the button is let go. The join is judged by the patch's own speed and by the weaker of the two papers, creases included, at every step until the spring has settled.
+- **Pages containing a join never count as good copies,** even if they have just a millimeter of it. Nor do smudged pages, and every other page does.
+- **Letting go on the green makes a join that holds,** at any change of roll, however little of the old roll is left, and whatever is done with the button afterward (rules/promise.stet).
 - A join whose speed is in the safe band for its paper never tears, and one whose jerk is more than the paper can take, however a lopsided roll's tug falls, never holds.
+- A join that's more than 2.5% too slow or too fast smudges the first whole page after it. Nothing else smudges the sheet but a brush that misses.
 - An edition is delivered only when all of its paper has been used.
+
+Two more are proved.
+
+- Every deal has the speed, the number of rolls, the paper and the bulge that the table of editions gives, and that table's kind of creases on each roll that has to be changed.
+- The page never hands the press more than a tenth of a second at a time. This proof relies on Stet's model of a page, which is experimental.
+
+The proofs stop at the rules' own figures, and say nothing about what's drawn. They also cover only calls that return: an index or a range that the compiler can't prove safe is checked at run time.
 
 These are only tested.
 
-- Letting go on the green makes a join that holds, so long as the old roll lasts. The proof above covers the band, but not the arc's look ahead to where the patch will stick.
-- The formulas for the spring and for a lopsided roll. They're a toy's, and the proofs take them as given.
+- That the page shows the count of good copies, and not of every page: on the desk, in the report's headline, story and stars, in the record, in the bundles, and on the folder's counter and the bin's.
+- That the dial, the arc and the button show green when the rules do, and that a green comes at all.
+- The formulas for the spring, the motor and a lopsided roll. They're a toy's, and the proofs take them as given.
+- The figures in the table of editions, and that deals differ from one another.
 - Every edition can be finished, however its rolls are dealt. A simulated operator plays generated deals, and he also works the press behind the menu.
-- Smudges, stars and records.
-- The controls, the figures and words that the page shows, and the gauges in the picture, which the tests read back as pixels. Numbers that are lettered on the canvas, and the scenery, have only been looked at.
+- How many pages a rough join or a miss spoils, the stars and the records.
+- That the press moves just once in a frame, and not at all while it's paused.
+- The controls, the words that the page shows, and the picture's gauges and numbers. The tests read the gauges as pixels, and the numbers as they're handed to the canvas.
 
-The tests run the code that makes sounds, but nobody has listened to it.
+No test covers the scenery, which has only been looked at, or the pause when the window loses the focus but stays in view, which a test can't bring about. The tests run the code that makes sounds, but nobody has listened to it.
 
 ## The code
 
