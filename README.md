@@ -47,10 +47,10 @@ These are only tested.
 - The figures in the table of editions, and that deals differ from one another.
 - Every edition can be finished, however its rolls are dealt. A simulated operator plays generated deals, and he also works the press behind the menu.
 - How many pages a rough join or a miss spoils, the stars and the records.
-- That the press moves just once in a frame, and not at all while it's paused.
+- That the press moves just once in a frame, and not at all while it's paused, whether by Escape, by a hidden tab or by a window that loses the focus.
 - The controls, the words that the page shows, and the picture's gauges and numbers. The tests read the gauges as pixels, and the numbers as they're handed to the canvas.
 
-No test covers the scenery, which has only been looked at, or the pause when the window loses the focus but stays in view, which a test can't bring about. The tests run the code that makes sounds, but nobody has listened to it.
+No test covers the scenery, which has only been looked at. The tests run the code that makes sounds, but nobody has listened to it.
 
 ## The code
 

@@ -1,4 +1,4 @@
-import test_tabs { css, wait }
+import test_tabs { becomes_true, css, wait }
 import ./helpers { account, cue, make_join, open_game, start_monday, wait_for_cue, wait_for_green }
 
 with test_tabs
@@ -87,6 +87,20 @@ test "an interrupted hold stops the press, and can be taken up again" {
   wait_for_green(tab)
   tab.key_up("space")
   wait_for_cue(tab, "The join held.")
+}
+
+// The big button is the page's last control, so Tab goes on from it to the browser's own.
+test "the press stops when the window loses the focus, though the page is still in view" {
+  tab = start_monday()
+  tab.key_down("space")
+  wait(1s)
+  tab.press("tab")
+  expect becomes_true(1s, () => tab.is_visible("Press stopped"))
+
+  stopped_at = account(tab, ".desk")
+  tab.key_up("space")
+  wait(2s)
+  expect account(tab, ".desk") == stopped_at and cue(tab).starts_with("Keep holding.")
 }
 
 test "the tap that ends a pause doesn't bring the brush down" {
