@@ -1,5 +1,6 @@
 import ./rules/paper { press_length }
 import ./rules/roll { Roll }
+import ./rules/spinner { patch_angle }
 
 // This paper's safe band is from 90% to 114.28%. The spin-up takes 789 ticks, which is 15.78 m.
 fn ready_shift(left: Size) -> Shift {
@@ -26,4 +27,23 @@ test "the cue says to hold while there's still time" {
     "Hold to spin up the fresh roll, or wait if you dare.",
     "Hold now!",
   ]
+}
+
+test "after a miss that was made to slow the roll, the cue doesn't say to speed it up" {
+  var shift = ready_shift(60_000)
+  shift.hold()
+  while not (cue(shift).starts_with("Too fast!") and has_patch_just_passed(shift)) {
+    _ = shift.tick()
+  }
+
+  shift.release()
+  while shift.stage is :brushing(_) { _ = shift.tick() }
+  expect cue(shift) == "Missed. Let the roll slow to 100%, then hold again."
+
+  while shift.spinner.pace > full_pace { _ = shift.tick() }
+  expect cue(shift) == "The brush missed the patch. Hold again."
+}
+
+fn has_patch_just_passed(shift: Shift) -> Bool {
+  patch_angle <= shift.spinner.angle < 2 * patch_angle
 }
