@@ -1,6 +1,8 @@
+import ./rules/edition { Edition }
 import ./rules/paper { press_length }
 import ./rules/roll { Roll }
 import ./rules/spinner { patch_angle }
+import ./rules/web { Span }
 
 // This paper's safe band is from 90% to 114.28%. The spin-up takes 789 ticks, which is 15.78 m.
 fn ready_shift(left: Size) -> Shift {
@@ -46,4 +48,38 @@ test "after a miss that was made to slow the roll, the cue doesn't say to speed 
 
 fn has_patch_just_passed(shift: Shift) -> Bool {
   patch_angle <= shift.spinner.angle < 2 * patch_angle
+}
+
+// Works the button for one tick, just as the cue says to.
+fn obey_cue(edit shift: Shift) {
+  advice = cue(shift)
+  if advice.starts_with("Hold") or advice.ends_with("Hold again.") { shift.hold() }
+  if advice.starts_with("Let go") and shift.is_safe_to_release() { shift.release() }
+  if advice.starts_with("Too fast!") and has_patch_just_passed(shift) { shift.release() }
+}
+
+// Up to eight seconds, by which time the motor is at its top speed.
+type TicksHeld = Int where 0 <= it <= 1600
+
+// The old roll is made long enough to leave time for putting things right.
+test "whatever speed the fresh roll has been left at, obeying the cues makes a join that holds" (
+  edition: Edition,
+  seed: Int,
+  is_creased: Bool,
+  ticks_held: TicksHeld,
+) {
+  set_time_limit(120s)
+  dealt = edition.deal(seed)
+  length = press_length + (ticks_held + 1500) * dealt.stride
+  creases: List<Span> = if is_creased { [Span { from: 0, to: length }] } else { [] }
+  running = Roll { ..dealt.paper.rolls[0], length, creases }
+  var shift = Shift(dealt.stride, [running, dealt.paper.rolls[1]])
+  shift.hold()
+  for _ in 0..ticks_held { _ = shift.tick() }
+
+  while shift.joins.is_empty() {
+    expect not shift.is_over()
+    obey_cue(edit shift)
+    _ = shift.tick()
+  }
 }
