@@ -52,6 +52,8 @@ pub fn cue(shift: Shift) -> Text {
 }
 
 fn cue_while_waiting(shift: Shift) -> Str {
+  // The motor only gains, so holding any sooner would soon take the roll past the green again.
+  if patch_pace(shift) > full_pace { return "Missed. Let the roll slow to 100%, then hold again." }
   if shift.spinner.pace > 0 { return "The brush missed the patch. Hold again." }
   spare = shift.left_at_match()
   if spare > comfortable_margin { return "Wait. What's left on the old roll will be wasted." }
@@ -60,7 +62,7 @@ fn cue_while_waiting(shift: Shift) -> Str {
 
 fn cue_while_held(shift: Shift) -> Str {
   match shift.signal() {
-    some(:matched) if is_too_slow_to_be_clean(shift) =>
+    some(:matched) if patch_pace(shift) < full_pace - clean_slip =>
       "Nearly. A join would hold now, but it would smudge pages."
     some(:matched) => "Let go while the pink patch is in the green arc."
     some(:fast) => "Too fast! To slow down, let go just after the patch passes."
@@ -68,7 +70,7 @@ fn cue_while_held(shift: Shift) -> Str {
   }
 }
 
-fn is_too_slow_to_be_clean(shift: Shift) -> Bool {
-  fresh = shift.paper.fresh_roll() else return false
-  shift.spinner.patch_pace(fresh) < full_pace - clean_slip
+fn patch_pace(shift: Shift) -> Int {
+  fresh = shift.paper.fresh_roll() else panic("a shift is ready only when it has a fresh roll")
+  shift.spinner.patch_pace(fresh)
 }
