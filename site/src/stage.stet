@@ -53,7 +53,7 @@ pub view Stage() {
       ></canvas>
     </Holdable>
     <p class="cue" role="status" aria-live={if game.phase == :menu { "off" } else { "polite" }}>
-      {words.cue(game.run.shift)}
+      <span>{words.cue(game.run.shift)}</span>
     </p>
     if game.phase == :paused {
       <div class="paused">

@@ -1,0 +1,29 @@
+// What a player has to read mustn't be cut off, whatever the size of the screen.
+import test_tabs { BrowserTab, css }
+import ./helpers { print_monday, start_monday, wait_for_cue }
+
+with test_tabs
+
+// The cue's letters are the color of the page, so they can be read only over the picture.
+fn is_cue_on_the_picture(tab: BrowserTab) -> Bool {
+  (letters, picture) = (tab.bounding_box(css(".cue span")), tab.bounding_box(css("canvas")))
+  letters.x + letters.width <= picture.x + picture.width
+    and letters.y + letters.height <= picture.y + picture.height + 0.5
+}
+
+test "a cue that takes two lines on a phone can be read to its end" {
+  set_time_limit(120s)
+  tab = start_monday()
+  tab.resize(320, 568)
+  tab.key_down("space")
+  wait_for_cue(tab, "Nearly.")
+  expect is_cue_on_the_picture(tab)
+}
+
+test "the paper's account fits on a phone when its figures have grown" {
+  set_time_limit(120s)
+  tab = start_monday()
+  print_monday(tab)
+  tab.resize(320, 568)
+  expect not tab.overflows_horizontally(css("html, dialog"))
+}
