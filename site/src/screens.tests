@@ -1,6 +1,6 @@
 // What a player has to read mustn't be cut off, whatever the size of the screen.
 import test_tabs { BrowserTab, css }
-import ./helpers { print_monday, start_monday, wait_for_cue }
+import ./helpers { open_with_saved, print_monday, start_monday, wait_for_cue }
 
 with test_tabs
 
@@ -26,4 +26,40 @@ test "the paper's account fits on a phone when its figures have grown" {
   print_monday(tab)
   tab.resize(320, 568)
   expect not tab.overflows_horizontally(css("html, dialog"))
+}
+
+// These have both sides of each of the style sheet's breakpoints, upright and on their side.
+const widths = [280, 320, 344, 360, 390, 480, 568, 640, 641, 680, 768, 960, 961, 1920]
+const heights = [320, 480, 481, 1080]
+
+fn expect_all_in_view(tab: BrowserTab) {
+  for width in widths {
+    for height in heights {
+      tab.resize(width, height)
+      expect is_cue_on_the_picture(tab)
+      expect not tab.overflows_horizontally(css("html, dialog"))
+    }
+  }
+}
+
+test "the menu fits every screen" {
+  set_time_limit(120s)
+  expect_all_in_view(open_with_saved(`{"best":{"monday":280,"saturday":860}}`))
+}
+
+test "a shift fits every screen, with each of its longest cues" {
+  set_time_limit(120s)
+  tab = start_monday()
+  tab.key_down("space")
+  for start in ["Nearly.", "Let go", "Too fast!"] {
+    wait_for_cue(tab, start)
+    expect_all_in_view(tab)
+  }
+}
+
+test "the report fits every screen" {
+  set_time_limit(120s)
+  tab = start_monday()
+  print_monday(tab)
+  expect_all_in_view(tab)
 }
