@@ -72,14 +72,17 @@ canvas {
   75% { translate: 5px -3px }
 }
 
+/* It lies on the picture's floor, and grows upward if it needs another line. */
 .cue {
   position: absolute;
   inset: auto 0 0;
   display: grid;
   align-items: center;
-  height: 5.4%;
+  min-height: 5.4%;
   margin: 0;
-  padding-inline: 2.5%;
+  padding: 1px 2.5%;
+  border-radius: 0 0 6px 6px;
+  background: #0c1422;
   color: #faf3e0;
   font-size: max(1.55cqw, 0.75rem);
   font-weight: 600;
@@ -175,9 +178,10 @@ canvas {
 .account .remaining { --shade: #a8966a }
 .account .bar { display: flex; height: 14px; overflow: hidden; border-radius: 3px }
 .account .bar span { background: var(--shade) }
-.account dl { display: grid; grid-template-columns: repeat(4, 1fr); gap: 8px; margin: 0 }
+.account dl { display: flex; flex-wrap: wrap; gap: 8px; margin: 0 }
 .account dl > div {
   display: block;
+  flex: 1;
   padding-left: 7px;
   border-left: 4px solid var(--shade, transparent);
 }
