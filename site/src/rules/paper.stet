@@ -28,6 +28,8 @@ pub type Paper {
   claim @printed() + @wasted() + @remaining() == @supplied
   // The web knows of a join for every change of roll.
   claim @web.joins.size == @current
+  // Each whole page that has reached the folder has been cut.
+  claim @web.uncut() < max(press_length - @tail_gap, 0) + page_length
 
 // The press starts out threaded from the first roll.
 pub fn Paper.new(take rolls: List<Roll>) -> Paper {

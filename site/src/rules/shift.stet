@@ -42,6 +42,9 @@ pub type Shift {
   // No join has held through more tension than its paper can take.
   claim every join in @joins { join.peak <= join.strength }
   claim if @stage is :settling(join, _) { @tension() <= join.peak <= join.strength }
+  claim if @stage is not :settling(_, _) {
+    every join in @joins { @tension() <= join.strength }
+  }
   claim if @stage is :settling(join, _) { join.bulge == @paper.running_roll().bulge }
   // A mismatch that the paper can't take never holds, even if the roll's thump works against it.
   claim every join in @joins { not join.is_hopeless() }
@@ -59,7 +62,12 @@ pub type Shift {
   }
   // A shift is delivered only when every roll has been joined and used up.
   claim if @stage is :last_roll | :delivered { not @paper.has_fresh_roll() }
-  claim if @stage is :delivered { @paper.remaining() == 0 }
+  claim if @stage is :delivered { @paper.remaining() == 0 and @paper.web.uncut() < page_length }
+  // Until then there's always a roll to join, and running out means that the old one is bare.
+  claim if @stage is :loading(_) | :ready | :brushing(_) | :ran_out { @paper.has_fresh_roll() }
+  claim if @stage is :ran_out { @paper.left == 0 }
+  // The paper that's inside the press turns to waste just when the shift ends.
+  claim @paper.is_swept == @is_over()
   // The roll changes only when the brush is down and the patch is under it.
   claim every pub method {
     if @paper.current != old @paper.current {
@@ -168,6 +176,12 @@ pub fn Shift.release(edit self) {
 }
 
 pub fn Shift.tick(edit self) -> Event? {
+  // The press never stops or slows for a change of roll.
+  claim @stride == old @stride
+  claim if not old @is_over() {
+    @paper.web.length == old @paper.web.length + min(@stride, old @paper.left)
+  }
+
   // A new join is judged by the patch's true speed, and by the weaker of the two papers.
   claim if @paper.current != old @paper.current {
     @stage is :settling(join, 0) and is_true_account(join, old @paper, self)
@@ -209,7 +223,7 @@ pub fn Shift.tick(edit self) -> Event? {
     @ticks_to_stick_now() == before.ticks_to_stick() and @is_green_this_tick()
   }
 
-  if @paper.left == 0 and @paper.has_fresh_roll() { return @end(:ran_out) }
+  if @has_run_out() { return @end(:ran_out) }
   match @stage {
     :loading(tick) => @stage = if tick + 1 < loading_ticks { :loading(tick + 1) } else { :ready }
     :ready => return @spin()
@@ -231,6 +245,8 @@ spec fn is_true_account(join: Join, before: Paper, shift: Shift) -> Bool {
     and join.is_creased == (old_strength < before.running_roll().strength)
     and shift.running_angle == shift.spinner.angle
 }
+
+fn Shift.has_run_out(self) -> Bool { @paper.left == 0 and @paper.has_fresh_roll() }
 
 fn Shift.is_last_roll_through(self) -> Bool {
   not @paper.has_fresh_roll() and @paper.left == 0 and @paper.tail_gap >= press_length
@@ -351,7 +367,8 @@ fn next_roll(paper: Paper) -> (Stage, Spinner) {
 
 fn Shift.end(edit self, ending: Stage) -> Event {
   proved require not @is_over() and @stage is not :settling(_, _)
-  proved require ending is :ran_out or (ending is :delivered and @is_last_roll_through())
+  proved require (ending is :ran_out and @has_run_out())
+    or (ending is :delivered and @is_last_roll_through())
 
   @paper.sweep()
   @stage = ending
