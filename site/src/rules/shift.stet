@@ -152,7 +152,12 @@ pub fn Shift.is_on_the_green(self) -> Bool {
 }
 
 // Whether letting go now is sure to make a join that holds.
-pub fn Shift.is_safe_to_release(self) -> Bool { @stage is :ready and @is_on_the_green() }
+pub fn Shift.is_safe_to_release(self) -> Bool {
+  // The button lights by this, and promise.stet is about the green.
+  claim if result { @is_on_the_green() }
+
+  @stage is :ready and @is_on_the_green()
+}
 
 // Whether a join is under way that nothing can stop from holding, in this many ticks or fewer.
 pub spec fn Shift.is_sure_to_hold_within(self, ticks: Int) -> Bool {
@@ -167,10 +172,18 @@ pub spec fn Shift.is_sure_to_hold_within(self, ticks: Int) -> Bool {
 // now on. It's negative if that would be too late.
 pub fn Shift.left_at_match(self) -> Int { @paper.left - @spinner.ticks_to_match() * @stride }
 
-pub fn Shift.hold(edit self) { @is_held = true }
+pub fn Shift.hold(edit self) {
+  claim identical(self, Shift { ..old self, is_held: true })
+
+  @is_held = true
+}
 
 // Letting go brings the brush down, if there's a fresh roll ready for it.
 pub fn Shift.release(edit self) {
+  // It does nothing else, so the paper and the fresh roll change only as time passes.
+  claim identical(self, Shift { ..old self, is_held: false, stage: @stage })
+  claim @stage == old @stage or (old @stage is :ready and @stage == :brushing(0))
+
   if @is_held and @stage is :ready { @stage = :brushing(0) }
   @is_held = false
 }
@@ -185,6 +198,24 @@ pub fn Shift.tick(edit self) -> Event? {
   // A new join is judged by the patch's true speed, and by the weaker of the two papers.
   claim if @paper.current != old @paper.current {
     @stage is :settling(join, 0) and is_true_account(join, old @paper, self)
+  }
+
+  // The brush doesn't help the patch along. Under it, the fresh roll turns on just as it was.
+  claim if old @stage is :brushing(_) and not @is_over() {
+    @spinner == Spinner {
+      pace: old @spinner.pace,
+      angle: (old @spinner.angle + (old @spinner).step(@stride)) % roll.full_turn,
+    }
+  }
+
+  // A miss is a brush that has stayed down for its whole time, and has never met the patch.
+  claim (result == :missed) == (old @stage is :brushing(_) and @stage is :ready)
+  claim if old @stage is :brushing(tick) {
+    match @stage {
+      :brushing(next) => next == tick + 1 and not @spinner.is_patch_at_brush()
+      :ready => tick + 1 == brush_ticks and not @spinner.is_patch_at_brush()
+      else => @stage is :settling(_, 0) | :ran_out
+    }
   }
 
   // Nothing smudges the web but a rough join or a brush that misses.

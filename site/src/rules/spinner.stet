@@ -69,7 +69,12 @@ pub fn Spinner.surface_pace(self, roll: Roll, angle: Angle) -> Int {
   @pace + @pace * roll.rise_at(angle) / 10_000
 }
 
-pub fn Spinner.patch_pace(self, roll: Roll) -> Int { @surface_pace(roll, 0) }
+pub fn Spinner.patch_pace(self, roll: Roll) -> Int {
+  // It's the spindle's pace, give or take no more than the roll's bulge.
+  claim (result - @pace).abs() * 1000 <= @pace * roll.bulge
+
+  @surface_pace(roll, 0)
+}
 
 // How long the button has to be held for the roll to reach the speed of the press.
 pub fn Spinner.ticks_to_match(self) -> Int {
