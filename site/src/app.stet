@@ -12,7 +12,7 @@ import ./words
 
 with Lettering = CanvasLettering {}
 
-// However long a frame took, nothing on the page moves the press more than a tenth of a second.
+// However long a frame took, the page hands the press no more than a tenth of a second at a time.
 claim before Run.advance(seconds: step) { step <= 0.1 }
 
 fn key_down(event: KeyEvent) {
