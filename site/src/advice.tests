@@ -69,3 +69,14 @@ fn expect_delivered(edition: Edition, seed: Int, delay: Int) {
 }
 
 test "holding just as the cue says to delivers a Thursday" { expect_delivered(:thursday, 1, 0) }
+
+type HalfSecond = Int where 0 <= it < 100
+
+test "any deal is delivered by holding at the first moment of the cue, the last, or any between" (
+  edition: Edition,
+  seed: Int,
+  between: HalfSecond,
+) {
+  set_time_limit(120s)
+  for delay in [0, 99, between] { expect_delivered(edition, seed, delay) }
+}
