@@ -80,3 +80,19 @@ test "any deal is delivered by holding at the first moment of the cue, the last,
   set_time_limit(120s)
   for delay in [0, 99, between] { expect_delivered(edition, seed, delay) }
 }
+
+test "the last call ends just when no fair green would come, at every change of roll" (
+  edition: Edition,
+  seed: Int,
+) {
+  set_time_limit(120s)
+  var shift = edition.deal(seed)
+  for _ in 0..edition.joins {
+    wait_for_cue(edit shift, "Hold now!")
+    var too_late = copy shift
+    pass(edit too_late, 100)
+    expect cue(too_late) == "Too late to be sure. Hold, and take any green."
+    expect fair_greens(too_late).is_empty()
+    join_on_first_fair_green(edit shift)
+  }
+}

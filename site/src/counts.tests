@@ -59,7 +59,7 @@ test "a wreck's report leaves the spoiled pages out of the copies that got out" 
 test "the headline, the stars and the record go by the good copies" {
   set_time_limit(120s)
   tab = start_edition(open_with_saved(`{"best":{"monday":245}}`), "Parish Gazette")
-  scuff(tab, 3)
+  scuff(tab, 5)
   print_monday(tab)
   [_, _, joined, smudged] = numbers_in(tab, ".lead") else panic("the story gives no losses")
   copies = pages_printed(tab, "dialog")

@@ -41,11 +41,12 @@ pub fn wait_for_green(tab: BrowserTab) {
   expect becomes_true(5s, () => tab.count(css(".big-button.lit")) == 1)
 }
 
-// Follows the page's own cues through one change of roll.
+// Follows the page's own cues through one change of roll. It passes up a green that goes out
+// within 3.7 seconds, which is too soon to be fair.
 pub fn make_join(tab: BrowserTab) {
   wait_for_cue(tab, "Hold to spin up")
   tab.key_down("space")
-  wait(3500ms)
+  wait(3700ms)
   wait_for_green(tab)
   tab.key_up("space")
   wait_for_cue(tab, "Stuck!")

@@ -1,11 +1,13 @@
 // How the page puts the rules' numbers into words.
 import ./rules/edition { Edition, Stars }
+import ./rules/flag
 import ./rules/join { Join, clean_slip }
 import ./rules/shift { Shift }
-import ./rules/spinner { full_pace }
+import ./rules/spinner { full_pace, ticks_a_second }
 
-// The cue says to wait until the fresh roll would be up to speed with no more than this to spare.
+// The cue says to wait until the flag is no farther than this from the core.
 const comfortable_margin = 6000
+const last_call_ticks = ticks_a_second / 2
 const daring_stub = 2000
 
 // Rounds down to a tenth of a meter.
@@ -55,9 +57,20 @@ fn cue_while_waiting(shift: Shift) -> Str {
   // The motor only gains, so holding any sooner would soon take the roll past the green again.
   if patch_pace(shift) > full_pace { return "Missed. Let the roll slow to 100%, then hold again." }
   if shift.spinner.pace > 0 { return "The brush missed the patch. Hold again." }
-  spare = shift.left_at_match()
-  if spare > comfortable_margin { return "Wait. What's left on the old roll will be wasted." }
-  if spare > 0 { "Hold to spin up the fresh roll, or wait if you dare." } else { "Hold now!" }
+  some(:join_here(stub)) =
+    flag.foresee(shift) else return "Too late to be sure. Hold, and take any green."
+  if stub > comfortable_margin { return "Wait. What's left on the old roll will be wasted." }
+  if is_last_call(shift) {
+    "Hold now!"
+  } else {
+    "Hold to spin up the fresh roll, or wait if you dare."
+  }
+}
+
+// Whether it will be too late to start in half a second.
+fn is_last_call(take shift: Shift) -> Bool {
+  for _ in 0..last_call_ticks { _ = shift.tick() }
+  flag.foresee(shift) is not some(:join_here(_))
 }
 
 fn cue_while_held(shift: Shift) -> Str {

@@ -4,7 +4,7 @@ import ./rules/roll { Roll }
 import ./rules/spinner { patch_angle }
 import ./rules/web { Span }
 
-// This paper's safe band is from 90% to 114.28%. The spin-up takes 789 ticks, which is 15.78 m.
+// This paper's safe band is from 90% to 114.28%.
 fn ready_shift(left: Size) -> Shift {
   Shift(20, [Roll { length: press_length + left }, Roll { length: 20_000 }])
 }
@@ -22,12 +22,16 @@ test "the cue says to let go only at a speed that will hold" {
     == ["Keep", "Nearly.", "Nearly.", "Let", "Let", "Too"]
 }
 
+// The join on the first fair green comes 852 ticks into a hold, which is 17.04 m. Half a second is
+// 2 m more.
 test "the cue says to hold while there's still time" {
-  expect [21_781, 21_780, 15_781, 15_780].map(left => cue(ready_shift(left))) == [
+  expect [23_041, 23_040, 19_041, 19_040, 17_041, 17_040].map(left => cue(ready_shift(left))) == [
     "Wait. What's left on the old roll will be wasted.",
     "Hold to spin up the fresh roll, or wait if you dare.",
     "Hold to spin up the fresh roll, or wait if you dare.",
     "Hold now!",
+    "Hold now!",
+    "Too late to be sure. Hold, and take any green.",
   ]
 }
 

@@ -1,5 +1,5 @@
-// A press operator who goes only by what the player can see. He works the press behind the menu,
-// and the tests use him to show that every edition can be printed.
+// A press operator who needs no flag, since he knows how long the motor takes. He works the press
+// behind the menu, and the tests use him to show that every edition can be printed.
 import ./join { clean_slip }
 import ./roll { Roll, girth }
 import ./shift { Shift }
