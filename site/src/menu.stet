@@ -11,7 +11,7 @@ pub view Briefing(edition: Edition) {
       <li><b>"Wait"</b> " as long as you dare. Paper left on the old roll is wasted."</li>
       <li>
         <b>"Hold"</b>
-        " Space, or the picture, to spin up the fresh roll. Start before the core reaches the green flag."
+        " Space, or the picture, to spin up the fresh roll. The green flag marks where you'd join. Start before it turns red."
       </li>
       <li><b>"Let go"</b> " near 100%, while the pink patch is in the green arc."</li>
     </ol>

@@ -1,6 +1,7 @@
 // A shift as it's watched. This turns the time between frames into ticks, and keeps the few things
 // that move in the picture but mean nothing to the rules.
 import ./rules/edition { Edition }
+import ./rules/flag { Flag }
 import ./rules/old_hand
 import ./rules/shift { Event, Shift }
 import ./rules/spinner { ticks_a_second }
@@ -14,6 +15,8 @@ pub type Run {
   pub readonly shift: Shift,
   // Whether the old hand is working the button.
   is_demo: Bool,
+  // The flag as it stood when this green came on, or when the brush came down for the patch.
+  pinned_flag: Flag? = none,
   // The part of a tick that the last frame left over.
   spare_ticks: F64 = 0.0,
   // This goes from 0 when the brush is up to 1 when it's down.
@@ -25,9 +28,22 @@ pub fn Run.new(edition: Edition, seed: Int, is_demo: Bool = false) -> Run {
   Run { edition, shift: edition.deal(seed), is_demo }
 }
 
-pub fn Run.hold(edit self) { @shift.hold() }
+pub fn Run.flag(self) -> Flag? { @pinned_flag else flag.foresee(@shift) }
 
-pub fn Run.release(edit self) { @shift.release() }
+fn Run.pin_flag(edit self) {
+  @pinned_flag = if flag.is_pinned(@shift) { @flag() } else { none }
+}
+
+pub fn Run.hold(edit self) {
+  @shift.hold()
+  @pin_flag()
+}
+
+pub fn Run.release(edit self) {
+  @pinned_flag = @flag()
+  @shift.release()
+  @pin_flag()
+}
 
 pub fn Run.advance(edit self, seconds: F64) -> List<Event> {
   if @shift.is_over() { @seconds_since_end += seconds }
@@ -46,6 +62,7 @@ pub fn Run.advance(edit self, seconds: F64) -> List<Event> {
 fn Run.tick(edit self) -> Event? {
   if @is_demo { old_hand.work(edit @shift, old_hand_margin) }
   event = @shift.tick()
+  @pin_flag()
 
   // The brush comes down much faster than it goes back up.
   if event == :stuck { @brush_travel = 1.0 }

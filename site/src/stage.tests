@@ -1,8 +1,8 @@
 // These read the drawing back, a pixel at a time.
 import test_tabs { BrowserTab, becomes_true, css, wait }
 import ./helpers {
-  arc_color, color, make_join, open_game, scuff, start_edition, start_monday, wait_for_cue,
-  wait_for_green,
+  arc_color, color, make_join, numbers_in, open_game, scuff, start_edition, start_monday,
+  wait_for_cue, wait_for_green, wait_for_report,
 }
 import ./picture/ink
 
@@ -28,14 +28,32 @@ test "the patch is drawn in the arc whenever the button lights up" {
 }
 
 // The strip shows 28.8 m in 620 pixels, and ends at 650. After five seconds the roll has 18 m left,
-// which starts at 262. Spinning up takes 14.2 m, so the flag stands at 344.
-test "the strip shows the paper that's left, and where the fresh roll would be up to speed" {
+// which starts at 262. A second and a half later the core is at 379.
+test "the strip shows the paper that's left, and a red flag at the core once it's too late" {
   tab = start_monday()
   wait(5s)
   expect [230.0, 300.0, 640.0].map(x => color(tab, x, 50.0)) == [ink.unlit, ink.paper, ink.paper]
-  expect color(tab, 344.0, 50.0) == ink.safe
   wait(1500ms)
-  expect color(tab, 344.0, 50.0) == ink.danger
+  expect color(tab, 379.0, 50.0) == ink.danger
+}
+
+// After three seconds the roll has 25.2 m left. Any green that's lit 3.8 seconds later is fair.
+test "the join is made on the paper where the green flag stood" {
+  set_time_limit(120s)
+  tab = start_monday()
+  wait(3s)
+  pole = List
+      .filled_by(50, step => 270.0 + 2.0 * F64(step))
+      .first_where(x => color(tab, x, 50.0) == ink.safe)
+    else panic("there's no green flag")
+  tab.key_down("space")
+  wait(3800ms)
+  wait_for_green(tab)
+  tab.key_up("space")
+  wait_for_cue(tab, "The old roll has run out!")
+  wait_for_report(tab)
+  [meters, tenths] = numbers_in(tab, "dialog tbody td:nth-child(4)") else panic("there's no stub")
+  expect (F64(meters * 10 + tenths) / 10.0).is_near(25.2 - (650.0 - pole) * 28.8 / 620.0, 0.3)
 }
 
 fn pale_places_on_the_floor(tab: BrowserTab) -> Int {

@@ -33,7 +33,7 @@ pub fn day(edition: Edition) -> Text { edition.name[..1].upper_ascii() + edition
 pub table briefing(edition: Edition) -> Str {
   :monday    => "A slow press and stout paper. Nobody minds much if the Gazette is late."
   :tuesday   => "The inner layers are creased. They tear sooner, so the green band narrows."
-  :wednesday => "Lopsided rolls fool the needle and the flag, so trust the color of the arc."
+  :wednesday => "Lopsided rolls fool the needle, so trust the flag and the color of the arc."
   :thursday  => "Thin paper, with bands of creases. There's a smooth stretch between them."
   :friday    => "A fast press, with lopsided rolls and creased cores."
   :saturday  => "Flat out on the worst paper in the warehouse, with the whole town waiting."

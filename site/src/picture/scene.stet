@@ -26,7 +26,7 @@ pub fn draw(pen: Pen, run: Run) {
   draw_machine(pen, run)
   delivery.draw(pen, run)
   gauges.draw(pen, run)
-  strip.draw(pen, run.shift)
+  strip.draw(pen, run.shift, run.flag())
   send_off.draw(pen, run)
   if run.shift.is_wrecked() { ribbons.draw(pen, run.seconds_since_end) }
   room.draw_floor(pen)

@@ -2,6 +2,7 @@
 // from the left.
 import browser
 import ./ink { Pen, at }
+import ../rules/flag { Flag }
 import ../rules/shift { Shift }
 import ../rules/spinner { ticks_a_second }
 import ../rules/web { Span }
@@ -13,7 +14,10 @@ const top = 40.0
 const thickness = 26.0
 const seconds_shown = 8
 
-pub fn draw(pen: Pen, shift: Shift) {
+// The flag's banner keeps to the right of this, so that it never hides the length on the roll.
+const end_of_heading = 190.0
+
+pub fn draw(pen: Pen, shift: Shift, flag: Flag?) {
   paper = shift.paper
   ink.box(pen, at(14.0, 10.0), 652.0, 68.0, ink.panel, rounding: 10.0)
   ink.box(pen, at(left_edge, top), right_edge - left_edge, thickness, ink.unlit)
@@ -26,7 +30,7 @@ pub fn draw(pen: Pen, shift: Shift) {
     ink.disc(pen, at(core, top + thickness / 2.0), 13.0, ink.cardboard)
   }
 
-  if shift.is_armed() { draw_match_flag(pen, shift) }
+  if flag is some(shown) { draw_flag(pen, shift, shown) }
   ink.label(
     pen,
     "{words.meters(paper.left)} ON THE ROLL",
@@ -68,18 +72,17 @@ fn draw_meter_marks(pen: Pen, shift: Shift) {
   }
 }
 
-// The flag marks the paper that would be under the brush when the fresh roll gets up to speed.
-fn draw_match_flag(pen: Pen, shift: Shift) {
-  left = shift.left_at_match()
-  x = position(shift, left)
-  color = if left > 0 { ink.safe } else { ink.danger }
+// A red flag has no join to mark, so it stands at the core or at the brush.
+fn draw_flag(pen: Pen, shift: Shift, flag: Flag) {
+  (from_core, color, text) = match flag {
+    :join_here(stub) => (stub, ink.safe, "JOIN HERE")
+    :too_late => (0, ink.danger, "TOO LATE")
+    :too_fast => (shift.paper.left, ink.danger, "TOO FAST")
+  }
+
+  x = position(shift, from_core)
+  banner = max(x - 104.0, end_of_heading)
   ink.box(pen, at(x - 1.5, 20.0), 3.0, top + thickness - 16.0, color)
-  ink.box(pen, at(x - 104.0, 15.0), 105.0, 20.0, color, rounding: 3.0)
-  ink.label(
-    pen,
-    if left > 0 { "UP TO SPEED" } else { "TOO LATE" },
-    at(x - 52.0, 26.0),
-    13,
-    ink.panel,
-  )
+  ink.box(pen, at(banner, 15.0), 105.0, 20.0, color, rounding: 3.0)
+  ink.label(pen, text, at(banner + 52.0, 26.0), 13, ink.panel)
 }

@@ -10,8 +10,15 @@ const fair_ticks = ticks_a_second / 4
 // The stub is the length that the join would leave on the core.
 pub type Flag = join_here(stub: Size) | too_late | too_fast
 
+// Whether the flag stays where it is. A new forecast would give up on a fair green when there was
+// less than a quarter of a second of it left, and would have nothing to say once it was taken.
+pub fn is_pinned(shift: Shift) -> Bool {
+  if shift.stage is not :brushing(_) { return is_lit_at_speed(shift) }
+  shift.reach() is some(reach) and shift.spinner.is_patch_in(reach)
+}
+
 // Whether the button is lit, with the patch at 97.5% or faster.
-pub fn is_lit_at_speed(shift: Shift) -> Bool {
+fn is_lit_at_speed(shift: Shift) -> Bool {
   shift.is_held
     and shift.paper.fresh_roll() is some(fresh)
     and shift.spinner.patch_pace(fresh) >= full_pace - clean_slip
@@ -26,7 +33,7 @@ pub fn foresee(take shift: Shift) -> Flag? {
   var lit_ticks = 0, stub: Size = 0
   while shift.is_armed() {
     lit_ticks = if is_lit_at_speed(shift) { lit_ticks + 1 } else { 0 }
-    if lit_ticks == 1 { stub = stub_if_let_go(shift) }
+    if lit_ticks == 1 { stub = stub_if_let_go(copy shift) }
     if lit_ticks == fair_ticks { return :join_here(stub) }
     if shift.paper.left <= shift.stride {
       return if shift.signal() == :fast { :too_fast } else { :too_late }
