@@ -19,6 +19,12 @@ pub fn is_pinned(shift: Shift) -> Bool {
 
 // Whether the button is lit, with the patch at 97.5% or faster.
 fn is_lit_at_speed(shift: Shift) -> Bool {
+  // This is what promise.stet needs, for letting go to make a join that holds.
+  claim if result { shift.is_held and shift.is_on_the_green() }
+  claim if result and shift.paper.fresh_roll() is some(fresh) {
+    shift.spinner.patch_pace(fresh) * 1000 >= 975 * full_pace
+  }
+
   shift.is_held
     and shift.paper.fresh_roll() is some(fresh)
     and shift.spinner.patch_pace(fresh) >= full_pace - clean_slip
@@ -29,20 +35,59 @@ fn is_lit_at_speed(shift: Shift) -> Bool {
 // that's already lit only from now. It's none if there's no roll waiting, or the patch is about to
 // stick.
 pub fn foresee(take shift: Shift) -> Flag? {
+  // If a hold starts while the flag is green, a fair green comes before the old roll runs out.
+  claim if result is some(:join_here(at_flag)) {
+    any from: Int {
+      is_fair_green(old shift, from) and at_flag == stub_if_let_go(held_for(old shift, from))
+    }
+  }
+
+  spec start = shift
+  spec var now = 0
   shift.hold()
   var lit_ticks = 0, stub: Size = 0
   while shift.is_armed() {
+    invariant 0 <= lit_ticks <= now
+      and lit_ticks < fair_ticks
+      and identical(shift, held_for(start, now))
+    invariant if shift.is_armed() { now + shift.paper.left <= start.paper.left }
+    invariant every tick in now - lit_ticks..now { is_lit_at_speed(held_for(start, tick)) }
+    invariant if lit_ticks > 0 { stub == stub_if_let_go(held_for(start, now - lit_ticks)) }
+
     lit_ticks = if is_lit_at_speed(shift) { lit_ticks + 1 } else { 0 }
     if lit_ticks == 1 { stub = stub_if_let_go(copy shift) }
-    if lit_ticks == fair_ticks { return :join_here(stub) }
+    if lit_ticks == fair_ticks {
+      prove is_fair_green(start, now + 1 - fair_ticks)
+      return :join_here(stub)
+    }
+
     if shift.paper.left <= shift.stride {
       return if shift.signal() == :fast { :too_fast } else { :too_late }
     }
 
-    _ = shift.tick()
+    shift = a_tick_later(shift)
+    spec now += 1
   }
 
   none
+}
+
+spec fn held_for(shift: Shift, ticks: Int) -> Shift {
+  if ticks > 0 { return a_tick_later(held_for(shift, ticks - 1)) }
+  var held = shift
+  held.hold()
+  held
+}
+
+// The forecast and its claim share this, so that the prover can see that they keep in step.
+fn a_tick_later(take shift: Shift) -> Shift {
+  _ = shift.tick()
+  shift
+}
+
+// Whether a hold that starts now has a fair green, which comes on after this many ticks.
+spec fn is_fair_green(shift: Shift, from: Int) -> Bool {
+  from >= 0 and every tick in from..from + 50 { is_lit_at_speed(held_for(shift, tick)) }
 }
 
 fn stub_if_let_go(take shift: Shift) -> Size {
