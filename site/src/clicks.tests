@@ -1,6 +1,6 @@
 // A click that isn't meant as a move mustn't cost the player anything.
 import test_tabs { BrowserTab, css, wait }
-import ./helpers { account, start_monday, wait_for_cue, wait_for_green }
+import ./helpers { account, cue, start_monday, wait_for_cue, wait_for_green }
 
 with test_tabs
 
@@ -35,4 +35,60 @@ test "a click on a press that was stopped during a hold loses nothing" {
   wait_for_green(tab)
   tab.key_up("space")
   wait_for_cue(tab, "The join held.")
+}
+
+// Enter comes first, since it needs the button to have kept the focus.
+type Control = enter | space | picture | button | finger
+
+fn push(tab: BrowserTab, control: Control) {
+  match control {
+    :enter | :space => tab.key_down(control.name)
+    :finger => tab.finger_down(css("canvas"), 300.0, 300.0)
+    :picture | :button => {
+      tab.point_at(css(if control == :picture { "canvas" } else { ".big-button" }), 40.0, 40.0)
+      tab.pointer_down()
+    }
+  }
+}
+
+fn click_for(tab: BrowserTab, control: Control, time: Duration) {
+  push(tab, control)
+  wait(time)
+  match control {
+    :enter | :space => tab.key_up(control.name)
+    :finger => tab.finger_up()
+    :picture | :button => tab.pointer_up()
+  }
+}
+
+// The clicks follow one another at once, so that they'd be caught if they added up.
+test "no short click changes anything on a press that was stopped during a hold" {
+  set_time_limit(120s)
+  tab = start_monday()
+  tab.key_down("space")
+  if each(false, true) { wait_for_green(tab) } else { wait(1s) }
+  stop_while_held(tab)
+  stopped = tab.screen()
+  for control in Control.all {
+    for time in [0ms, 250ms, 499ms] {
+      click_for(tab, control, time)
+      expect tab.screen() == stopped
+    }
+  }
+
+  wait(1s)
+  expect tab.screen() == stopped
+}
+
+test "any other pause ends at once, and no short click that ends it brings the brush down" {
+  set_time_limit(120s)
+  tab = start_monday()
+  for control in Control.all {
+    for time in [0ms, 499ms] {
+      tab.press("escape")
+      expect tab.is_visible("Press stopped")
+      click_for(tab, control, time)
+      expect not tab.is_visible("Press stopped") and cue(tab).starts_with("Wait.")
+    }
+  }
 }
