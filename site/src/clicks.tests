@@ -92,3 +92,51 @@ test "any other pause ends at once, and no short click that ends it brings the b
     }
   }
 }
+
+// The page may never hear that the finger has lifted, so it mustn't go on counting.
+test "the press stays stopped if the hold that's taking over is interrupted too" {
+  tab = start_monday()
+  tab.key_down("space")
+  wait(1s)
+  stop_while_held(tab)
+  stopped = tab.screen()
+  push(tab, :finger)
+  wait(300ms)
+  expect tab.is_visible("Keep holding…")
+  match each("touch", "tab", "escape") {
+    "touch" => tab.cancel_touch()
+    "tab" => {
+      tab.hide()
+      tab.show()
+    }
+    else => tab.press("escape")
+  }
+
+  wait(1s)
+  expect tab.screen() == stopped
+}
+
+test "a second control neither hurries nor delays the hold that's taking over" {
+  tab = start_monday()
+  tab.key_down("space")
+  wait(1s)
+  stop_while_held(tab)
+  tab.key_down("space")
+  wait(200ms)
+  click_for(tab, :picture, 100ms)
+  wait(199ms)
+  expect tab.is_visible("Keep holding…")
+  wait(1ms)
+  expect tab.is_visible("Let go to join")
+}
+
+test "a shift that's given up during that half second stays given up" {
+  tab = start_monday()
+  tab.key_down("space")
+  stop_while_held(tab)
+  tab.key_down("space")
+  tab.click("Give up this shift")
+  wait(1s)
+  tab.key_up("space")
+  expect tab.is_visible("Start the press") and cue(tab).starts_with("Wait.")
+}

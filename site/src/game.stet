@@ -9,6 +9,9 @@ pub type Phase = menu | playing | paused | report
 // A slow frame is cut short to this, so that the press never leaps ahead of the player.
 const longest_frame = 0.1
 
+// A press of the button that's shorter than this may have been only a click.
+const longest_click = 500ms
+
 // The end of a shift is left on show for this long, before the report or the next demonstration.
 const closing_seconds = 2.5
 
@@ -23,6 +26,9 @@ var holders = Set<Text>()
 
 pub live is_on_shift = @phase is :playing | :paused
 pub live is_running = @phase == :playing and not @run.shift.is_over()
+
+// Whether the button is down, to take over a hold that a pause broke into.
+pub live is_taking_over = @phase == :paused and not @holders.is_empty()
 
 fn new_seed() -> Int { Random.below(1_000_000_000) }
 
@@ -71,27 +77,32 @@ fn enter_result() {
 }
 
 pub fn press(holder: Str) {
-  if @phase == :paused {
-    @phase = :playing
-
-    // This press takes over a hold that the pause broke into. Otherwise it only ends the pause.
-    if not @run.shift.is_held { return }
+  if @is_running {
+    @holders.add(holder)
+    @run.hold()
+  } else if @phase == :paused {
+    // With no hold to take over, this press only ends the pause.
+    if @run.shift.is_held { @holders.add(holder) } else { @phase = :playing }
   }
+}
 
-  if not @is_running { return }
-  @holders.add(holder)
-  @run.hold()
+// This goes by the clock, since the time between two frames may have begun before the press did.
+task take_over_hold {
+  run while @is_taking_over
+
+  await sleep(longest_click)
+  @phase = :playing
 }
 
 pub fn let_go(holder: Str) {
   if not @holders.has(holder) { return }
   @holders.swap_remove(holder)
-  if @holders.is_empty() { @run.release() }
+  if @holders.is_empty() and @phase == :playing { @run.release() }
 }
 
 // A hold that's interrupted mustn't bring the brush down, so the shift waits just as it is.
 pub fn pause() {
-  if not @is_running { return }
+  if not (@is_running or @is_taking_over) { return }
   @phase = :paused
   @holders = Set<Text>()
   sound.stop_motor()

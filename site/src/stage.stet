@@ -59,8 +59,12 @@ pub view Stage() {
       <div class="paused">
         <h2>"Press stopped"</h2>
         <p>
-          if game.run.shift.is_held { "Hold" } else { "Press" }
-          " Space or the picture to carry on."
+          if game.is_taking_over {
+            "Keep holding…"
+          } else {
+            if game.run.shift.is_held { "Hold" } else { "Press" }
+            " Space or the picture to carry on."
+          }
         </p>
         <button on.click={game.show_menu(game.run.edition)}>"Give up this shift"</button>
       </div>
