@@ -1,6 +1,6 @@
 // A click that isn't meant as a move mustn't cost the player anything.
 import test_tabs { BrowserTab, css, wait }
-import ./helpers { account, cue, start_monday, wait_for_cue, wait_for_green }
+import ./helpers { account, cue, open_game, start_monday, wait_for_cue, wait_for_green }
 
 with test_tabs
 
@@ -139,4 +139,29 @@ test "a shift that's given up during that half second stays given up" {
   wait(1s)
   tab.key_up("space")
   expect tab.is_visible("Start the press") and cue(tab).starts_with("Wait.")
+}
+
+// Nothing that's said of the brush, whether it's down or has missed, may show meanwhile.
+fn expect_no_brush(tab: BrowserTab, steps: fn()) {
+  always(() => not cue(tab).contains("brush"), steps)
+}
+
+test "a double click on Start wastes no paper" {
+  set_time_limit(120s)
+  tab = open_game()
+  expect_no_brush(tab, () => {
+    tab.double_click("Start the press")
+    wait(4s)
+  })
+
+  expect account(tab, ".desk") == ["14.4 m", "0.0 m", "100.0 m", "114.4 m"]
+}
+
+test "a tap one second in still brings the brush down, and scuffs the sheet" {
+  tab = start_monday()
+  wait(1s)
+  tab.click(css("canvas"))
+  expect cue(tab) == "The brush is down…"
+  wait(3s)
+  expect ["0.4 m", "0.8 m"].has(account(tab, ".desk")[1])
 }
