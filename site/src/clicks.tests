@@ -165,3 +165,33 @@ test "a tap one second in still brings the brush down, and scuffs the sheet" {
   wait(3s)
   expect ["0.4 m", "0.8 m"].has(account(tab, ".desk")[1])
 }
+
+// Leaves the press just started on a new shift, or else just restarted from a pause with no hold.
+fn set_going(tab: BrowserTab, is_restart: Bool) {
+  tab.press("escape")
+  tab.click("Give up this shift")
+  tab.click("Start the press")
+  if is_restart {
+    wait(600ms)
+    tab.press("escape")
+    tab.press("space")
+  }
+}
+
+test "no click that ends within half a second of the press starting brings the brush down" {
+  set_time_limit(120s)
+  is_restart = each(false, true)
+  tab = start_monday()
+  for control in Control.all {
+    for (delay, time) in [(0ms, 0ms), (150ms, 100ms), (0ms, 499ms)] {
+      set_going(tab, is_restart)
+      wait(delay)
+      click_for(tab, control, time)
+      expect cue(tab).starts_with("Wait.") and tab.is_visible("Hold to spin")
+    }
+  }
+
+  set_going(tab, is_restart)
+  click_for(tab, :picture, 500ms)
+  expect cue(tab) == "The brush is down…"
+}
