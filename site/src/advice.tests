@@ -206,3 +206,41 @@ test "holding when Saturday's flag is 3.0 m from the core leaves from 2.7 to 3.3
     watch(edit run, 1)
   }
 }
+
+// A click in the first half second of a restart leaves the roll coasting, at any point in a shift.
+fn expect_last_call_while_coasting(edition: Edition, seed: Int) {
+  var shift = edition.deal(seed), rng = random.new(seed)
+  pass(edit shift, rng.below(700))
+  shift.hold()
+  pass(edit shift, rng.below(100))
+  shift.release_warily()
+  wait_for_cue(edit shift, "Hold now!")
+  var cues = List<Text>(), works = List<Bool>()
+  for tick in 0..210 {
+    if tick < 110 { cues.push(cue(shift)) }
+    works.push(not fair_greens(shift).is_empty())
+    pass(edit shift, 1)
+  }
+
+  for tick, said in cues {
+    expect (said == "Hold now!") == (works[tick] and not works[tick + 100])
+    expect said.starts_with("Too late") == not works[tick]
+  }
+}
+
+test "the last call is as true of a roll that a click has set turning" (
+  edition: Edition,
+  seed: Int,
+) {
+  set_time_limit(120s)
+  expect_last_call_while_coasting(edition, seed)
+}
+
+test "that's so when it comes with the flag still more than 6 m from the core" {
+  expect_last_call_while_coasting(:friday, 6)
+}
+
+// A green that would last a quarter of a second to the very tick is fair, then not, and then fair.
+test "that's so when starting works again just after it has stopped working" {
+  expect_last_call_while_coasting(:friday, -82_387_024_704)
+}

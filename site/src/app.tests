@@ -35,6 +35,7 @@ test "Enter holds the button while it has the focus" {
 
 test "a stray tap misses the patch, and the shift goes on" {
   tab = start_monday()
+  wait(500ms)
   tab.key_down("space")
   wait(200ms)
   tab.key_up("space")
@@ -45,6 +46,7 @@ test "a stray tap misses the patch, and the shift goes on" {
 
 test "a right click doesn't work the press" {
   tab = start_monday()
+  wait(500ms)
   tab.right_click(css("canvas"))
   expect cue(tab).starts_with("Wait.")
   tab.click(css("canvas"))

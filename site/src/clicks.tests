@@ -1,5 +1,5 @@
 // A click that isn't meant as a move mustn't cost the player anything.
-import test_tabs { BrowserTab, css, wait }
+import test_tabs { BrowserTab, becomes_true, css, wait }
 import ./helpers { account, cue, open_game, start_monday, wait_for_cue, wait_for_green }
 
 with test_tabs
@@ -194,4 +194,32 @@ test "no click that ends within half a second of the press starting brings the b
   set_going(tab, is_restart)
   click_for(tab, :picture, 500ms)
   expect cue(tab) == "The brush is down…"
+}
+
+fn is_lit(tab: BrowserTab) -> Bool { tab.count(css(".big-button.lit")) == 1 }
+
+// A miss at speed leaves the roll fast enough for a green to come just after the restart.
+test "letting go on the green makes a join, even within half a second of a restart" {
+  set_time_limit(120s)
+  tab = start_monday()
+  tab.key_down("space")
+  wait(4s)
+  wait_for_green(tab)
+  while is_lit(tab) { wait(100ms) }
+  tab.key_up("space")
+  wait_for_cue(tab, "Missed.")
+  tab.press("escape")
+  tab.press("space")
+  tab.key_down("space")
+  expect becomes_true(499ms, () => is_lit(tab))
+  tab.key_up("space")
+  wait_for_cue(tab, "The join held.")
+}
+
+test "holding spins the roll from the first moment" {
+  tab = start_monday()
+  click_for(tab, :space, 400ms)
+  tab.key_down("space")
+  wait(3100ms)
+  expect cue(tab).starts_with("Nearly.")
 }

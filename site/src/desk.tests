@@ -19,6 +19,7 @@ test "a roll that runs out leaves 90 copies, and wastes what was in the press" {
 
 test "a missed brush costs the pages that it scuffed" {
   tab = start_monday()
+  wait(500ms)
   tab.press("space")
   wait(3s)
   expect ["0.4 m", "0.8 m"].has(account(tab, ".desk")[1])

@@ -9,7 +9,7 @@ pub type Phase = menu | playing | paused | report
 // A slow frame is cut short to this, so that the press never leaps ahead of the player.
 const longest_frame = 0.1
 
-// A press of the button that's shorter than this may have been only a click.
+// A click, or a double click, is taken to be over within this time.
 const longest_click = 500ms
 
 // The end of a shift is left on show for this long, before the report or the next demonstration.
@@ -23,6 +23,9 @@ pub var best_before: Int? = none
 
 // The keys and pointers that are down. The button is let go when the last of them is.
 var holders = Set<Text>()
+
+// When the press last started, or restarted from a pause that had no hold.
+var started_at = Clock.monotonic()
 
 pub live is_on_shift = @phase is :playing | :paused
 pub live is_running = @phase == :playing and not @run.shift.is_over()
@@ -42,11 +45,16 @@ pub fn show_menu(edition: Edition) {
 pub fn start(edition: Edition) {
   @run = Run(edition, new_seed())
   @holders = Set<Text>()
-  @phase = :playing
   sound.switch_on()
+  set_going()
 
   // On a small screen, the player may have scrolled down to reach the button.
   Window.scroll_into_view("masthead")
+}
+
+fn set_going() {
+  @phase = :playing
+  @started_at = Clock.monotonic()
 }
 
 pub fn advance(frame_seconds: F64) {
@@ -82,7 +90,7 @@ pub fn press(holder: Str) {
     @run.hold()
   } else if @phase == :paused {
     // With no hold to take over, this press only ends the pause.
-    if @run.shift.is_held { @holders.add(holder) } else { @phase = :playing }
+    if @run.shift.is_held { @holders.add(holder) } else { set_going() }
   }
 }
 
@@ -97,7 +105,10 @@ task take_over_hold {
 pub fn let_go(holder: Str) {
   if not @holders.has(holder) { return }
   @holders.swap_remove(holder)
-  if @holders.is_empty() and @phase == :playing { @run.release() }
+  if not @holders.is_empty() or @phase != :playing { return }
+
+  // This may be the second half of a double click that started the press.
+  @run.release(is_wary: Clock.monotonic() - @started_at < longest_click)
 }
 
 // A hold that's interrupted mustn't bring the brush down, so the shift waits just as it is.

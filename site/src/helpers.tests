@@ -55,8 +55,8 @@ pub fn make_join(tab: BrowserTab) {
 // Taps the button twice a second. The fresh roll doesn't move, so each tap only scuffs the sheet.
 pub fn scuff(tab: BrowserTab, taps: Int) {
   for _ in 0..taps {
-    tab.press("space")
     wait(500ms)
+    tab.press("space")
   }
 }
 

@@ -39,9 +39,9 @@ pub fn Run.hold(edit self) {
   @pin_flag()
 }
 
-pub fn Run.release(edit self) {
+pub fn Run.release(edit self, is_wary: Bool = false) {
   @pinned_flag = @flag()
-  @shift.release()
+  if is_wary { @shift.release_warily() } else { @shift.release() }
   @pin_flag()
 }
 

@@ -55,16 +55,22 @@ pub fn cue(shift: Shift) -> Text {
 
 fn cue_while_waiting(shift: Shift) -> Str {
   // The motor only gains, so holding any sooner would soon take the roll past the green again.
-  if patch_pace(shift) > full_pace { return "Missed. Let the roll slow to 100%, then hold again." }
-  if shift.spinner.pace > 0 { return "The brush missed the patch. Hold again." }
+  if patch_pace(shift) > full_pace {
+    if shift.has_missed { return "Missed. Let the roll slow to 100%, then hold again." }
+    return "Let the roll slow to 100%, then hold again."
+  }
+
+  if shift.has_missed and shift.spinner.pace > 0 {
+    return "The brush missed the patch. Hold again."
+  }
+
   some(:join_here(stub)) =
     flag.foresee(shift) else return "Too late to be sure. Hold, and take any green."
+
+  // This comes first because a coasting roll's flag can jump a whole turn toward the core.
+  if is_last_call(shift) { return "Hold now!" }
   if stub > comfortable_margin { return "Wait. What's left on the old roll will be wasted." }
-  if is_last_call(shift) {
-    "Hold now!"
-  } else {
-    "Hold to spin up the fresh roll, or wait if you dare."
-  }
+  "Hold to spin up the fresh roll, or wait if you dare."
 }
 
 // Whether it will be too late to start in half a second.

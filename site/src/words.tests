@@ -87,3 +87,16 @@ test "whatever speed the fresh roll has been left at, obeying the cues makes a j
     _ = shift.tick()
   }
 }
+
+test "a roll that's coasting with no miss behind it isn't said to have missed" {
+  var shift = ready_shift(80_000)
+  shift.hold()
+  shift.release()
+  for _ in 0..100 { _ = shift.tick() }
+
+  (pace, start) = each((3000, "Wait."), (12_000, "Let the roll slow to 100%"))
+  shift.hold()
+  while shift.spinner.pace < pace { _ = shift.tick() }
+  shift.release_warily()
+  expect shift.stage is :ready and cue(shift).starts_with(start)
+}

@@ -32,6 +32,8 @@ pub type Shift {
   pub readonly stage: Stage,
   pub readonly spinner: Spinner = Spinner {},
   pub readonly is_held: Bool = false,
+  // Whether the brush has missed since the fresh roll last set off from rest.
+  pub readonly has_missed: Bool = false,
   // How far the running roll has turned past the place where its patch was.
   pub readonly running_angle: Angle = 0,
   // The joins that have held.
@@ -188,6 +190,18 @@ pub fn Shift.release(edit self) {
   @is_held = false
 }
 
+// Lets go as if it may not have been meant. The brush comes down on the green, and nowhere else.
+pub fn Shift.release_warily(edit self) {
+  claim identical(self, Shift { ..old self, is_held: false, stage: @stage })
+  claim if old @is_held and (old self).is_safe_to_release() {
+    @stage == :brushing(0)
+  } else {
+    @stage == old @stage
+  }
+
+  if @is_safe_to_release() { @release() } else { @is_held = false }
+}
+
 pub fn Shift.tick(edit self) -> Event? {
   // The press never stops or slows for a change of roll.
   claim @stride == old @stride
@@ -298,6 +312,7 @@ fn Shift.next_running_angle(self) -> Angle {
 }
 
 fn Shift.spin(edit self) -> Event? {
+  if @spinner.pace == 0 { @has_missed = false }
   if @is_held { @spinner.drive() } else { @spinner.coast() }
   before = @spinner.angle
   @spinner.turn(@stride)
@@ -341,6 +356,7 @@ fn Shift.brush(edit self, tick: BrushingTick) -> Event? {
   // The bare roll has only scuffed the web.
   @paper.smudge(page_length)
   @stage = :ready
+  @has_missed = true
   :missed
 }
 
