@@ -6,11 +6,11 @@ import ./menu { Briefing, Week }
 import ./picture/ink { CanvasLettering, Lettering }
 import ./report { Report }
 import ./run { Run }
-import ./sound
+import ./sound { BrowserSpeaker, Speaker }
 import ./stage { Stage }
 import ./words
 
-with Lettering = CanvasLettering {}
+with Lettering = CanvasLettering {}, Speaker = BrowserSpeaker {}
 
 // However long a frame took, the page hands the press no more than a tenth of a second at a time.
 claim before Run.advance(seconds: step) { step <= 0.1 }

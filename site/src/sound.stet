@@ -42,7 +42,7 @@ pub fn stop_motor() { set_motor(50.0, 0.0) }
 fn set_motor(frequency: F64, loudness: F64) {
   (some(context), some(Motor { tone, volume })) = (@audio, @motor) else return
   tone.frequency.set_target_at_time(frequency, context.current_time, 0.03)
-  volume.gain.set_target_at_time(loudness, context.current_time, 0.03)
+  Speaker.set_loudness(context, volume, loudness)
 }
 
 // The folder's knife keeps the beat.
@@ -93,7 +93,6 @@ fn hiss(seconds: F64, loudness: F64) {
   )
 }
 
-// Plays a source, and fades it away.
 fn sound(
   context: AudioContext,
   source: AudioScheduledSourceNode,
@@ -102,12 +101,45 @@ fn sound(
   delay: F64,
 ) {
   if @is_muted { return }
-  start = context.current_time + delay
-  volume = GainNode(context)
-  volume.gain.set_value_at_time(loudness, start)
-  volume.gain.exponential_ramp_to_value_at_time(0.001, start + seconds)
-  source.connect(volume)
-  volume.connect(context.destination)
-  source.start(start)
-  source.stop(start + seconds)
+  Speaker.play(context, source, seconds, loudness, delay)
+}
+
+// All that can be heard goes through this port, so that a test can listen.
+pub port Speaker {
+  play(
+    context: AudioContext,
+    source: AudioScheduledSourceNode,
+    seconds: F64,
+    loudness: F64,
+    delay: F64,
+  )
+
+  set_loudness(context: AudioContext, volume: GainNode, loudness: F64)
+}
+
+pub data BrowserSpeaker {}
+
+pub BrowserSpeaker is Speaker {
+  // Plays a source, and fades it away.
+  fn play(
+    self,
+    context: AudioContext,
+    source: AudioScheduledSourceNode,
+    seconds: F64,
+    loudness: F64,
+    delay: F64,
+  ) {
+    start = context.current_time + delay
+    volume = GainNode(context)
+    volume.gain.set_value_at_time(loudness, start)
+    volume.gain.exponential_ramp_to_value_at_time(0.001, start + seconds)
+    source.connect(volume)
+    volume.connect(context.destination)
+    source.start(start)
+    source.stop(start + seconds)
+  }
+
+  fn set_loudness(self, context: AudioContext, volume: GainNode, loudness: F64) {
+    volume.gain.set_target_at_time(loudness, context.current_time, 0.03)
+  }
 }
