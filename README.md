@@ -8,25 +8,23 @@ It's written in Stet, whose pages are experimental. It has only been tried in Ch
     stet test           # the page tests need Chromium
     stet prove
 
-## Open questions
-
-The spec doesn't settle these.
-
-- **Should the flag and "Hold now!" allow for the patch?** They mark when the fresh roll reaches 100%, and the patch may then need most of a turn to come round. A player who starts just there, and lets go on the first green, finishes Monday to Wednesday, but runs out in 44% of Friday's shifts and 96% of Thursday's and Saturday's. They could come a turn sooner, which would make them safe advice and less of a dare.
-- **Should a join need a patch's length of old paper?** A join is 200 mm long, but one on the roll's last millimeter is as strong as any. The alternative is to end the roll 200 mm sooner.
-- **Should a click that ends a pause be able to bring the brush down?** If the pause broke into a hold, the next press takes that hold over. So a quick click on the picture, even one that's meant to bring the window back, lets go at whatever speed the roll has. The alternative is to drop the hold when the press stops, and let the roll coast.
-
 ## How to play
 
-1. **Wait.** Whatever is left on the old roll is wasted. The strip along the top shows its core coming, and the green flag marks where the fresh roll would be up to speed.
+1. **Wait.** Whatever is left on the old roll is wasted. The strip along the top shows its core coming, and the green flag marks where you'd join if you held from now.
 2. **Hold** Space, the big button or the picture. The fresh roll takes about four seconds to match the press, and then runs past it.
 3. **Let go** while the pink patch is in the green arc. The brush comes down for 0.4 seconds, and the patch has to pass under it.
 
-Let go with the patch in the green arc, which is when the button lights, and the join will hold. The arc shrinks on the last of the old roll, so it leaves out a patch that would arrive too late. A speed outside the green will most likely tear the sheet, and more than 2.5% from a match smudges at least a page even if it holds. A miss scuffs a page or two, and you can hold again. It's also the way to slow a roll that's too fast, since it coasts from when the brush lifts until you hold again. A tear, or a roll that runs out, ends the shift.
+Let go with the patch in the green arc, which is when the button lights, and the join will hold. The arc shrinks on the last of the old roll, so it leaves out a patch that would arrive too late. A speed outside the green will most likely tear the sheet, and more than 2.5% from a match smudges at least a page even if it holds. A miss scuffs a page or two, and you can hold again. It's also the way to slow a roll that's too fast, since it coasts from when the brush lifts until you hold again. A tear, or a roll that runs out, ends the shift. A join on the roll's last millimeter is as strong as any, which is the best dare in the game.
 
-Creased layers have three quarters of their paper's strength. A lopsided roll tugs at the sheet once a turn, and its patch may be faster or slower than the needle and the flag suggest.
+A green is *fair* if the button is lit for at least a quarter of a second on end, with the patch at 97.5% or faster. The flag reads JOIN HERE, and marks to within 0.3 m where the join would be made if you held from now on and let go on the first fair green. It stays there during that green, and if you pass the green up, it moves to the next fair one. If none would come, it's red: TOO LATE, at the core, if the old roll would run out first, and TOO FAST, at the brush, if the fresh roll would pass the safe speed first. It never moves while the brush is down. But a brush that's going to miss moves it as it comes down, since the roll gains no speed under the brush.
 
-Escape pauses, and so does leaving the window. Below ten frames a second the press slows down, so that it never leaps ahead of you. The last roll needs no join, and goes by three times as fast. The browser keeps your best count for each edition that you've finished.
+Before you hold, the cue says to wait while the flag is more than 6 m from the core, and then invites you to hold. "Hold now!" shows for the last half second in which starting still works, wherever the flag is. After that it's too late to be sure, though a green that isn't fair may still come.
+
+Creased layers have three quarters of their paper's strength. A lopsided roll tugs at the sheet once a turn, and its patch may be faster or slower than the needle suggests. The flag allows for both.
+
+Escape pauses, and so does leaving the window. If that broke into a hold, the press stays stopped until the button has been held for half a second, and then carries on with that hold. Letting go sooner changes nothing. Keys and fingers that overlap count as one hold. Any other pause ends at once, and the press of the button that ends it does nothing else. For the first half second after that, or after a shift starts, holding spins the roll as usual, but letting go brings the brush down only on the green.
+
+Below ten frames a second the press slows down, so that it never leaps ahead of you. The last roll needs no join, and goes by three times as fast. The browser keeps your best count for each edition that you've finished.
 
 ## The rules that it keeps
 
@@ -36,6 +34,7 @@ These are proved, for any rolls and any use of the button.
 - **A join holds only if the patch makes contact and the tension stays within that paper's strength.** The roll changes only while the brush is down and the patch is under it, and the brush comes down only when the button is let go. The brush never speeds the fresh roll or pulls the patch toward it. The join is judged by the patch's own speed and by the weaker of the two papers, creases included, at every step until the spring has settled, and ordinary running never overloads it after that.
 - **Pages containing a join never count as good copies,** even if they have just a millimeter of it. Nor do smudged pages, and every other page that reaches the folder does.
 - **Letting go on the green makes a join that holds,** at any change of roll, however little of the old roll is left, and whatever is done with the button afterward (rules/promise.stet).
+- **If the flag's forecast is green when a hold starts, a fair green comes before the old roll runs out,** and letting go as it comes on joins just where the forecast said (rules/flag.stet). The rest of the flag's rules are only tested.
 - A join whose speed is in the safe band for its paper never tears, and one whose jerk is more than the paper can take, however a lopsided roll's tug falls, never holds.
 - A join that's more than 2.5% too slow or too fast smudges the first whole page after it. Nothing else smudges the sheet but a brush that has stayed down for its whole time without meeting the patch.
 - The press draws paper at full speed for as long as the shift lasts and the running roll has any.
@@ -51,7 +50,11 @@ The proofs stop at the rules' own figures, and say nothing about what's drawn. T
 These are only tested.
 
 - That the page shows the count of good copies, and not of every page: on the desk, in the report's headline, story and stars, in the record, in the bundles, and on the folder's counter and the bin's.
-- That the dial, the arc and the button show green when the rules do, and that a green comes at all.
+- That the dial, the arc and the button show green when the rules do.
+- That the flag is drawn where it's forecast, and stays there, and that letting go later in a fair green joins within 0.3 m of it. That it's red only when no fair green would come, and gives the right reason.
+- When each cue shows, and that a hold at any moment of "Hold now!" delivers the edition, on generated deals.
+- That no click shorter than half a second on a stopped press brings the brush down, and that the half second after a start is timed as it should be.
+- That a muted page starts no sound, and its motor is silent. The tests hear the sounds as they're handed to the browser.
 - The formulas for the spring, the motor, a lopsided roll and a crease's strength. They're a toy's, and the proofs take them as given.
 - The figures in the table of editions, and that deals differ from one another.
 - Every edition can be finished, however its rolls are dealt. A simulated operator plays generated deals, and he also works the press behind the menu.
@@ -61,7 +64,7 @@ These are only tested.
 - That the cue, the desk and the report fit screens from 280 to 1,920 pixels wide. On the narrowest, the report's table scrolls sideways.
 - The controls, the words that the page shows, and the picture's gauges and numbers. The tests read the gauges as pixels, and the numbers as they're handed to the canvas.
 
-No test covers the scenery, which has only been looked at. The tests run the code that makes sounds, but don't hear it, so none checks that Mute silences it. Nobody has listened to it either.
+No test covers the scenery, which has only been looked at. Nobody has listened to the sound.
 
 ## The code
 
@@ -70,7 +73,7 @@ Everything is in site/src.
 | | |
 |-|-|
 | rules/ | The game, with no page in it. Start at shift.stet. Paper is counted in whole millimeters, and time in 200ths of a second. |
-| run.stet, game.stet | Frames into ticks, and keys and pointers into the button |
+| run.stet, game.stet | Frames into ticks, the flag that's shown, and keys and pointers into the button |
 | picture/ | The canvas. Start at scene.stet. |
 | app.stet, stage.stet, menu.stet, desk.stet, report.stet | The views |
 | words.stet, story.stet | The cues, and the front page's story |
