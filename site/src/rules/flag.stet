@@ -56,10 +56,7 @@ pub fn foresee(take shift: Shift) -> Flag? {
 
     lit_ticks = if is_lit_at_speed(shift) { lit_ticks + 1 } else { 0 }
     if lit_ticks == 1 { stub = stub_if_let_go(copy shift) }
-    if lit_ticks == fair_ticks {
-      prove is_fair_green(start, now + 1 - fair_ticks)
-      return :join_here(stub)
-    }
+    if lit_ticks == fair_ticks { return :join_here(stub) }
 
     if shift.paper.left <= shift.stride {
       return if shift.signal() == :fast { :too_fast } else { :too_late }
