@@ -1,6 +1,6 @@
 # The Flying Splice
 
-A one-button game for the browser. Join a fresh roll of paper to a press that's running at full speed, using as much of the old roll as you dare. There are six editions, from Monday's gentle *Parish Gazette* to Saturday's *Election Special*, and each shift ends with a count of newspapers or a room full of ribbons.
+A one-button game for the browser. Join a fresh roll of paper to a press that's running at full speed, using as much of the old roll as you dare. There are six editions, from Monday's gentle *Parish Gazette* to Saturday's *Election Special*, and then Sunday's *Night Run*, which lasts as long as you dare. Each shift ends with a count of newspapers or a room full of ribbons.
 
 It's written in Stet, whose pages are experimental. It has only been tried in Chromium.
 
@@ -14,7 +14,7 @@ It's written in Stet, whose pages are experimental. It has only been tried in Ch
 2. **Hold** Space, the big button or the picture. The fresh roll takes about four seconds to match the press, and then runs past it.
 3. **Let go** while the pink patch is in the green arc. The brush comes down for 0.4 seconds, and the patch has to pass under it.
 
-Let go with the patch in the green arc, which is when the button lights, and the join will hold. The arc shrinks on the last of the old roll, so it leaves out a patch that would arrive too late. A speed outside the green will most likely tear the sheet, and more than 2.5% from a match smudges at least a page even if it holds. A miss scuffs a page or two, and you can hold again. It's also the way to slow a roll that's too fast, since it coasts from when the brush lifts until you hold again. A tear, or a roll that runs out, ends the shift. A join on the roll's last millimeter is as strong as any, which is the best dare in the game.
+Let go with the patch in the green arc, which is when the button lights, and the join will hold. The arc shrinks on the last of the old roll, so it leaves out a patch that would arrive too late. A speed outside the green will most likely tear the sheet, and more than 2.5% from a match smudges at least a page even if it holds. The cue warns of that, whether the roll is slow or fast. A miss scuffs a page or two, and you can hold again. It's also the way to slow a roll that's too fast, since it coasts from when the brush lifts until you hold again. A tear, or a roll that runs out, ends the shift. A join on the roll's last millimeter is as strong as any, which is the best dare in the game.
 
 A green is *fair* if the button is lit for at least a quarter of a second on end, with the patch at 97.5% or faster. The flag reads JOIN HERE, and marks to within 0.3 m where the join would be made if you held from now on and let go on the first fair green. It stays there during that green, and if you pass the green up, it moves to the next fair one. If none would come, it's red: TOO LATE, at the core, if the old roll would run out first, and TOO FAST, at the brush, if the fresh roll would pass the safe speed first. It never moves while the brush is down. But a brush that's going to miss moves it as it comes down, since the roll gains no speed under the brush.
 
@@ -24,7 +24,21 @@ Creased layers have three quarters of their paper's strength. A lopsided roll tu
 
 Escape pauses, and so does leaving the window. If that broke into a hold, the press stays stopped until the button has been held for half a second, and then carries on with that hold. Letting go sooner changes nothing. Keys and fingers that overlap count as one hold. Any other pause ends at once, and the press of the button that ends it does nothing else. For the first half second after that, or after a shift starts, holding spins the roll as usual, but letting go brings the brush down only on the green.
 
-Below ten frames a second the press slows down, so that it never leaps ahead of you. The last roll needs no join, and goes by three times as fast. The browser keeps your best count for each edition that you've finished.
+Below ten frames a second the press slows down, so that it never leaps ahead of you. The last roll needs no join, and goes by three times as fast. The browser keeps your best count for each edition that you've finished. The report leaves out a loss that's zero, or that would read as 0.0 m.
+
+## The Night Run
+
+Sunday is open from the start, and is played as any other day is. Every roll is 50 m. Rolls 1 and 2 have Monday's paper, 3 and 4 Tuesday's, and so on, with Saturday's from roll 11 onward. Between different papers the weaker decides. The night starts with two rolls, and the others count as supplied only once they're fetched.
+
+The allowance of waste starts at 20 m. At the moment that a join has held, these happen in order.
+
+1. If it left less than 2 m on the core, the allowance grows by 1 m.
+2. If Wasted, as the desk shows it, is no more than the allowance, the next roll is fetched and the press speeds up by 0.2 m/s. It starts at 3.6 m/s, and never passes 6.0 m/s.
+3. Otherwise the running roll is the last, and the night is delivered once it has run through.
+
+The desk shows the roll's number, the press's speed and the waste against the allowance, and warns while it's over. A join's stamp shows for two seconds from when it has held, with "+1 m" if it earned that. Those seconds stop for a pause, and don't go faster on the last roll.
+
+A night scores its good copies even if it ends in ribbons, but not if it's given up. It earns one star at 500, two at 1,200 and three at 2,000.
 
 ## The rules that it keeps
 
