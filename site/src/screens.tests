@@ -51,7 +51,7 @@ test "a shift fits every screen, with each of its longest cues" {
   set_time_limit(120s)
   tab = start_monday()
   tab.key_down("space")
-  for start in ["Nearly.", "Let go", "Too fast!"] {
+  for start in ["Nearly.", "Let go", "Running fast.", "Too fast!"] {
     wait_for_cue(tab, start)
     expect_all_in_view(tab)
   }

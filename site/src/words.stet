@@ -83,6 +83,8 @@ fn cue_while_held(shift: Shift) -> Str {
   match shift.signal() {
     some(:matched) if patch_pace(shift) < full_pace - clean_slip =>
       "Nearly. A join would hold now, but it would smudge pages."
+    some(:matched) if patch_pace(shift) > full_pace + clean_slip =>
+      "Running fast. Let go on the green, though it will smudge."
     some(:matched) => "Let go while the pink patch is in the green arc."
     some(:fast) => "Too fast! To slow down, let go just after the patch passes."
     else => "Keep holding. The fresh roll is still too slow."

@@ -18,8 +18,27 @@ fn cue_at(pace: Int) -> Text {
 }
 
 test "the cue says to let go only at a speed that will hold" {
-  expect [8997, 9000, 9747, 9750, 11_426, 11_429].map(pace => cue_at(pace))
-    == ["Keep", "Nearly.", "Nearly.", "Let", "Let", "Too"]
+  expect [8997, 9000, 9747, 9750, 10_248, 10_251, 11_426, 11_429].map(pace => cue_at(pace))
+    == ["Keep", "Nearly.", "Nearly.", "Let", "Let", "Running", "Running", "Too"]
+}
+
+// A bulge makes the patch's speeds differ from deal to deal, so some are just 102.5%.
+test "the cue warns of a fast roll just when its patch is safe, and above 102.5%" {
+  var paces = Set<Int>()
+  for fat_side in 0..roll.full_turn by 100_000 {
+    fresh = Roll { length: 20_000, bulge: 35, fat_side }
+    var shift = Shift(20, [Roll { length: 50_000 }, fresh])
+    shift.hold()
+    while shift.signal() != :fast {
+      pace = shift.spinner.patch_pace(fresh)
+      paces.add(pace)
+      expect (cue(shift) == "Running fast. Let go on the green, though it will smudge.")
+        == (pace > 10_250)
+      _ = shift.tick()
+    }
+  }
+
+  expect paces.has(10_250) and paces.has(10_251)
 }
 
 // The join on the first fair green comes 852 ticks into a hold, which is 17.04 m. Half a second is
@@ -58,7 +77,7 @@ fn has_patch_just_passed(shift: Shift) -> Bool {
 fn obey_cue(edit shift: Shift) {
   advice = cue(shift)
   if advice.starts_with("Hold") or advice.ends_with("Hold again.") { shift.hold() }
-  if advice.starts_with("Let go") and shift.is_safe_to_release() { shift.release() }
+  if advice.contains("Let go") and shift.is_safe_to_release() { shift.release() }
   if advice.starts_with("Too fast!") and has_patch_just_passed(shift) { shift.release() }
 }
 
