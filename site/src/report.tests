@@ -8,11 +8,12 @@ test "a delivered edition's report accounts for all 286 pages' worth of paper" {
   tab = start_monday()
   print_monday(tab)
   [copies] = numbers_in(tab, "dialog h2") else panic("the headline has no count")
-  [stub_meters, stub_tenths, joined, smudged] = numbers_in(tab, ".lead") else panic("no losses")
+  [stub_meters, stub_tenths, joined] = numbers_in(tab, ".lead") else panic("no losses")
+  expect tab.texts(css(".lead"))[0].ends_with("left on the cores and {joined} joined pages.")
   expect 2 <= joined <= 4 and tab.count(css("dialog tbody tr")) == 2
 
   // What's unaccounted for is the last part of a page, and what was rounded off the stubs.
-  lost_tenths = stub_meters * 10 + stub_tenths + 4 * (joined + smudged)
+  lost_tenths = stub_meters * 10 + stub_tenths + 4 * joined
   expect 0 <= 1144 - 4 * copies - lost_tenths <= 4
   expect account(tab, "dialog") == [
     words.tenths_as_meters(4 * copies),

@@ -35,10 +35,23 @@ fn cause_of_tear(join: Join) -> Text {
 
 fn losses(shift: Shift) -> Text {
   pages = shift.paper.web.pages
-  joined = pages.count(page => page == :joined).with_noun("joined page", "joined pages")
-  smudged = pages.count(page => page == :smudged).with_noun("smudged page", "smudged pages")
-  stubs = words.meters(shift.paper.stubs)
-  "Every join held. The night cost {stubs} left on the cores, {joined} and {smudged}."
+  (joined, smudged) = (pages.count(page => page == :joined), pages.count(page => page == :smudged))
+  "Every join held. The night cost {list_losses(shift.paper.stubs, joined, smudged)}."
+}
+
+// A join always spoils a page, so there's always something to list.
+fn list_losses(stubs: Int, joined: Int, smudged: Int) -> Text {
+  var parts = List<Text>()
+
+  // Less than this would read as 0.0 m.
+  if stubs >= 100 { parts.push("{words.meters(stubs)} left on the cores") }
+  parts.push(joined.with_noun("joined page", "joined pages"))
+  if smudged > 0 {
+    parts.push(smudged.with_noun("smudged page", "smudged pages"))
+  }
+
+  last = parts.remove(parts.size - 1)
+  if parts.is_empty() { last } else { "{parts.join(", ")} and {last}" }
 }
 
 pub fn against_record(copies: Int, best: Int) -> Text {

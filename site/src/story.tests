@@ -27,6 +27,13 @@ test "a verdict goes by the match and by the stub" {
     == ["Masterly", "Clean", "Close shave", "Rough"]
 }
 
+test list_losses {
+  12_399, 3, 1 => "12.3 m left on the cores, 3 joined pages and 1 smudged page"
+  100, 2, 0    => "0.1 m left on the cores and 2 joined pages"
+  99, 2, 5     => "2 joined pages and 5 smudged pages"
+  1, 1, 0      => "1 joined page"
+}
+
 test "a tie isn't a new record" {
   expect [249, 250, 251].map(copies => against_record(copies, 250))
     == ["Your record is 250.", "That equals your record.", "A new record, up from 250!"]
