@@ -94,6 +94,19 @@ test "creases show on the strip, and narrow the gauges' safe zones when they rea
   expect color(tab, on_the_dial.x, on_the_dial.y) == ink.unlit
 }
 
+// Tuesday's creases reach at least 8 pixels beyond the fresh roll's core, whose radius is 21.
+test "a roll's face is stained where it's creased, and nowhere else" {
+  (title, is_creased) = each(("Evening Echo", true), ("Parish Gazette", false))
+  tab = start_edition(open_game(), title)
+  wait(200ms)
+  stained = [26.0, 60.0].map(radius => {
+    places = List.filled_by(24, step => ink.at(368.0, 403.0).toward(F64(step) / 24.0, radius))
+    places.any(place => color(tab, place.x, place.y) == ink.creased_paper)
+  })
+
+  expect stained == [is_creased, false]
+}
+
 // At nine copies a second, the first bundle of fifty is tied before six seconds are up.
 test "the bundles grow with the count" {
   tab = start_monday()

@@ -20,6 +20,7 @@ pub const small_print = "#6b6a6c"
 pub const smudge = "#858189"
 pub const patch = "#ff3d8b"
 pub const crease = "#b4501e"
+pub const creased_paper = "#e8b88a"
 pub const safe = "#3ddc84"
 pub const caution = "#ffb020"
 pub const danger = "#ff5242"

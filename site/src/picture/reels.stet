@@ -1,6 +1,6 @@
 // The rolls of paper, and the turret that holds them.
 import browser
-import ./ink { Pen, Point, at }
+import ./ink { Pen, Point, at, mix, scatter }
 import ./layout { Reel, Wheel, full_radius, in_turns, pivot }
 import ./room
 import ../rules/roll { core_size }
@@ -52,17 +52,47 @@ pub fn draw_face(pen: Pen, reel: Reel, has_patch: Bool) {
 
 fn draw_layer(pen: Pen, layer: Wheel) { ink.ring(pen, layer.center, layer.radius, 1.0, "#d3c39c") }
 
-// A creased stretch shows on the end of the roll as a zigzag ring.
+// A creased stretch shows on the end of the roll as stained layers that no longer lie flat.
 fn draw_crease(pen: Pen, reel: Reel, crease: Span) {
   inner = Reel { ..reel, left: crease.from }.wheel()
   outer = Reel { ..reel, left: min(crease.to, reel.left) }.wheel()
-  zigzag = List.filled_by(49, corner => {
-    edge = if corner % 2 == 0 { inner } else { outer }
-    edge.center.toward(reel.turns + F64(corner) / 48.0, edge.radius)
-  })
+  middle = between(inner, outer, 0.5)
+  thickness = outer.radius - inner.radius
+  ink.ring(pen, middle.center, middle.radius, thickness, ink.creased_paper)
 
-  pen.line_join = :bevel
-  ink.line(pen, zigzag, 2.0, ink.crease)
+  // The wrinkles keep their places as the outer layers are unwound.
+  whole = Reel { ..reel, left: crease.to }.wheel()
+  layers = ((whole.radius - inner.radius) / 3.5).to_int_clamped(2, 8)
+  pen.line_join = :round
+  for number in 0..layers {
+    layer = between(inner, whole, (F64(number) + 0.5) / F64(layers))
+    if layer.radius < outer.radius - 1.0 { draw_wrinkles(pen, reel, layer, crease.from + number) }
+  }
+}
+
+fn between(inner: Wheel, outer: Wheel, share: F64) -> Wheel {
+  center =
+    at(mix(inner.center.x, outer.center.x, share), mix(inner.center.y, outer.center.y, share))
+  Wheel { center, radius: mix(inner.radius, outer.radius, share) }
+}
+
+// The folds are uneven in length, depth and spacing, since anything regular looks machined.
+fn draw_wrinkles(pen: Pen, reel: Reel, layer: Wheel, pattern: Int) {
+  for fold in 0..4 {
+    item = pattern * 4 + fold
+    start = reel.turns + scatter(pattern, 0) + (F64(fold) + 0.3 * scatter(item, 1)) / 4.0
+    sweep = 0.12 + 0.12 * scatter(item, 2)
+    ridge = List.filled_by(7, bend => {
+      along = (F64(bend) + 0.8 * scatter(item, 10 + bend)) / 7.0
+      layer.center.toward(
+        start + sweep * along,
+        layer.radius + 3.6 * (scatter(item, 20 + bend) - 0.5),
+      )
+    })
+
+    ink.line(pen, ridge.map(point => point.moved(-0.7, -0.9)), 1.0, ink.paper)
+    ink.line(pen, ridge, 0.6 + 0.7 * scatter(item, 3), ink.crease)
+  }
 }
 
 fn draw_core(pen: Pen, reel: Reel, wheel: Wheel) {

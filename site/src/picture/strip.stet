@@ -53,7 +53,7 @@ fn paint(pen: Pen, shift: Shift, span: Span, color: Str) {
 }
 
 fn draw_crease(pen: Pen, shift: Shift, crease: Span) {
-  paint(pen, shift, crease, "#e8b88a")
+  paint(pen, shift, crease, ink.creased_paper)
   var zigzag = List<ink.Point>()
   for bend in 0..=(crease.to - crease.from) / 300 {
     x = position(shift, crease.from + bend * 300)
