@@ -8,7 +8,6 @@ import ./rules/spinner { full_pace, ticks_a_second }
 // The cue says to wait until the flag is no farther than this from the core.
 const comfortable_margin = 6000
 const last_call_ticks = ticks_a_second / 2
-const daring_stub = 2000
 
 // Rounds down to a tenth of a meter.
 pub fn meters(millimeters: Int) -> Text { tenths_as_meters(millimeters / 100) }
@@ -18,11 +17,10 @@ pub fn tenths_as_meters(tenths: Int) -> Text { "{tenths / 10}.{tenths % 10} m" }
 expect meters(0) == "0.0 m" and meters(12_399) == "12.3 m"
 
 pub fn verdict(join: Join) -> Str {
-  is_daring = join.stub < daring_stub
   if join.is_clean() {
-    if is_daring { "Masterly" } else { "Clean" }
+    if join.is_daring() { "Masterly" } else { "Clean" }
   } else {
-    if is_daring { "Close shave" } else { "Rough" }
+    if join.is_daring() { "Close shave" } else { "Rough" }
   }
 }
 

@@ -46,22 +46,27 @@ pub fn Edition.deal(self, seed: Int) -> Shift {
 
   var rng = random.new(seed), rolls = List<Roll>()
   for number, length in @roll_lengths() {
-    rolls.push(Roll {
-      length,
-      strength: @strength,
-      bulge: @bulge,
-      fat_side: rng.below(full_turn),
-      // The patch starts well away from the brush, so that a stray tap does little harm.
-      loaded_at: rng.between(full_turn / 12, full_turn * 2 / 3),
-      creases: if number < @joins { creases(@creasing, edit rng) } else { [] },
-    })
+    rolls.push(@deal_roll(length, edit rng, is_last: number == @joins))
   }
 
   Shift(@stride, rolls)
 }
 
+// A roll of this edition's paper. One that's known to be the last has no creases.
+pub fn Edition.deal_roll(self, length: Size, edit rng: Rng, is_last: Bool = false) -> Roll {
+  Roll {
+    length,
+    strength: @strength,
+    bulge: @bulge,
+    fat_side: rng.below(full_turn),
+    // The patch starts well away from the brush, so that a stray tap does little harm.
+    loaded_at: rng.between(full_turn / 12, full_turn * 2 / 3),
+    creases: if is_last { [] } else { creases(@creasing, edit rng) },
+  }
+}
+
 // Creases start at the core, and bands leave more than a turn's worth of smooth paper to aim for.
-spec fn is_creased_as(creasing: Creasing, creases: [Span]) -> Bool {
+pub spec fn is_creased_as(creasing: Creasing, creases: [Span]) -> Bool {
   match (creasing, creases) {
     (:smooth, []) => true
     (:at_core, [core]) => core.from == 0 and core.to >= 4000

@@ -8,6 +8,8 @@ import ./web { join_length, page_length }
 pub const clean_slip = 250
 const smudge_per_slip = 4
 
+const daring_stub = 2000
+
 pub data Join {
   slip: Slip,
   // The strength of the weaker of the two papers, at the place where they're stuck.
@@ -22,6 +24,8 @@ pub data Join {
 }
 
 pub fn Join.is_clean(self) -> Bool { @slip.abs() <= clean_slip }
+
+pub fn Join.is_daring(self) -> Bool { @stub < daring_stub }
 
 // How much of the web is smudged, counting from the start of the join. It runs on for at least a
 // page, since a shorter smudge could lie wholly on the pages that the join has spoiled anyway.

@@ -85,6 +85,15 @@ pub fn Paper.change_roll(edit self) {
   @unopened -= @left
 }
 
+// Adds a roll to those that are waiting.
+pub fn Paper.supply(edit self, take roll: Roll) {
+  claim @rolls == old @rolls + [roll] and @supplied == old @supplied + roll.length
+
+  @supplied += roll.length
+  @unopened += roll.length
+  @rolls.push(roll)
+}
+
 pub fn Paper.smudge(edit self, length: Size) { @web.add_smudge(length) }
 
 pub fn Paper.sweep(edit self) { @is_swept = true }

@@ -1,6 +1,7 @@
 // One run of the press, from the first roll to the last copy or the first tear.
 import ./dancer { Band, SettlingTick, resting_tension, settling_ticks }
 import ./join { Join }
+import ./night { Night, first_stride, is_night_roll }
 import ./paper { Paper, press_length }
 import ./roll { Angle, Roll }
 import ./spinner { BrushingTick, Reach, Spinner, Stride, brush_ticks, full_pace }
@@ -38,6 +39,8 @@ pub type Shift {
   pub readonly running_angle: Angle = 0,
   // The joins that have held.
   pub readonly joins: List<Join> = [],
+  // This is none in the six editions that have a fixed speed and supply.
+  pub readonly night: Night? = none,
 }
   // Each change of roll made one join, which has held, is still in doubt or has torn.
   claim @paper.current == @joins.size + (if @stage is :settling(_, _) | :torn(_) { 1 } else { 0 })
@@ -80,8 +83,24 @@ pub type Shift {
   claim every pub method {
     if @stage is :brushing(_) and old @stage is not :brushing(_) { old @is_held and not @is_held }
   }
-  // The paper that was supplied never changes, and nothing brings back a shift that has ended.
-  claim every pub method { @paper.rolls == old @paper.rolls }
+  // The speed and the supply change only in a night, as a join holds within the allowance.
+  claim every pub method {
+    if @paper.rolls != old @paper.rolls or @stride != old @stride {
+      @joins.size == old @joins.size + 1 and @night is not none and not @is_over_allowance()
+    }
+  }
+  claim every pub method { (@night is none) == (old @night is none) }
+  // A night's allowance, speed and rolls are what it has earned, and it's never cut short.
+  claim if @night is some(night) {
+    night.allowance == 20 + @joins.count(join => join.stub < 2000)
+      and @stride * spinner.ticks_a_second == min(3600 + 200 * (@paper.rolls.size - 2), 6000)
+      and @paper.rolls.size == @joins.size + (if @stage is :last_roll | :delivered { 1 } else { 2 })
+  }
+  claim if @night is not none {
+    every number in 0..@paper.rolls.size { is_night_roll(number, @paper.rolls[number]) }
+  }
+  claim if @night is not none and @stage is :last_roll | :delivered { @is_over_allowance() }
+  // Nothing brings back a shift that has ended.
   claim every pub method {
     if old @is_over() { identical(self, Shift { ..old self, is_held: @is_held }) }
   }
@@ -92,6 +111,15 @@ pub fn Shift.new(stride: Stride, take rolls: List<Roll>) -> Shift {
   paper = Paper(rolls)
   fresh = paper.fresh_roll() else return Shift { stride, paper, stage: :last_roll }
   Shift { stride, paper, stage: :ready, spinner: Spinner { angle: fresh.loaded_at } }
+}
+
+pub fn Shift.of_night(seed: Int) -> Shift {
+  night = Night(seed)
+  Shift { ..Shift(first_stride, [night.roll(0), night.roll(1)]), night }
+}
+
+pub fn Shift.is_over_allowance(self) -> Bool {
+  @night is some(night) and night.is_over_allowance(@paper)
 }
 
 pub fn Shift.is_over(self) -> Bool { @stage is :delivered | :torn(_) | :ran_out }
@@ -204,9 +232,17 @@ pub fn Shift.release_warily(edit self) {
 
 pub fn Shift.tick(edit self) -> Event? {
   // The press never stops or slows for a change of roll.
-  claim @stride == old @stride
+  claim @stride >= old @stride
   claim if not old @is_over() {
-    @paper.web.length == old @paper.web.length + min(@stride, old @paper.left)
+    @paper.web.length == old @paper.web.length + min(old @stride, old @paper.left)
+  }
+
+  // A roll is fetched just when a join has held within the allowance.
+  claim if result == :held and @night is some(night) and not @is_over_allowance() {
+    @paper.rolls == old @paper.rolls + [night.roll(old @paper.rolls.size)]
+      and @stride == min(old @stride + 1, 30)
+  } else {
+    @paper.rolls == old @paper.rolls and @stride == old @stride
   }
 
   // A new join is judged by the patch's true speed, and by the weaker of the two papers.
@@ -391,6 +427,7 @@ fn Shift.settle(edit self, take join: Join, tick: SettlingTick) -> Event? {
   @paper.run(@stride)
   @running_angle = angle
   if tick + 1 == settling_ticks {
+    if edit @night is some(night) { night.follow_join(join, edit @paper, edit @stride) }
     @joins.push(join)
     (@stage, @spinner) = next_roll(@paper)
     return :held

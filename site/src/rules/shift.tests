@@ -229,3 +229,94 @@ test "the signal allows for a crease that would arrive while the brush is down" 
   shift.spinner.pace = 9250
   expect shift.signal() == signal
 }
+
+// Skips ahead on the old roll, and sticks the patch with just this much left on the core.
+fn stick_leaving(edit shift: Shift, stub: Size, pace: spinner.Pace = full_pace) {
+  while shift.stage is :loading(_) { _ = shift.tick() }
+  shift.paper.run(shift.paper.left - stub - shift.stride)
+  shift.spinner = Spinner { pace, angle: roll.full_turn - 1 }
+  shift.hold()
+  shift.release()
+  expect shift.tick() == :stuck
+}
+
+fn join_leaving(edit shift: Shift, stub: Size) {
+  stick_leaving(edit shift, stub)
+  run(edit shift, settling_ticks - 1)
+  expect shift.tick() == :held
+}
+
+// The millimeters supplied, the speed in millimeters a second, and the allowance in meters.
+fn standing(shift: Shift) -> (Int, Int, Int) {
+  night = shift.night else panic("this isn't a night")
+  (shift.paper.supplied, shift.stride * spinner.ticks_a_second, night.allowance)
+}
+
+test "a night's supply, speed and allowance change only once a join has held" {
+  (stub, allowance) = each((3000, 20), (2000, 20), (1999, 21))
+  var shift = Shift.of_night(1)
+  stick_leaving(edit shift, stub)
+  for _ in 0..settling_ticks {
+    expect standing(shift) == (100_000, 3600, 20)
+    _ = shift.tick()
+  }
+
+  expect standing(shift) == (150_000, 3800, allowance) and shift.stage is :loading(0)
+}
+
+test "a daring join that tears earns nothing" {
+  var shift = Shift.of_night(1)
+  stick_leaving(edit shift, 1000, pace: 8000)
+  run_to_end(edit shift)
+  expect shift.stage is :torn(_) and standing(shift) == (100_000, 3600, 20)
+}
+
+// The first join also spoils one page. The second's hasn't been cut by the time that it holds.
+test "a roll is fetched by the waste that the desk shows, once the allowance has grown" {
+  (first, second, wasted, after) = each(
+    (16_699, 3000, 20_099, (200_000, 4000, 20)),
+    (16_700, 3000, 20_100, (150_000, 3800, 20)),
+    (18_700, 1500, 20_600, (200_000, 4000, 21)),
+    (19_200, 1500, 21_100, (150_000, 3800, 21)),
+  )
+  var shift = Shift.of_night(1)
+  join_leaving(edit shift, first)
+  join_leaving(edit shift, second)
+  expect shift.paper.wasted() == wasted and standing(shift) == after
+  expect (shift.stage is :last_roll) == (after.0 == 150_000)
+}
+
+test "a miss can take a night over its allowance, and a daring join can bring it back" {
+  var shift = Shift.of_night(1)
+  join_leaving(edit shift, 19_200)
+  run(edit shift, 200)
+  expect shift.paper.wasted() == 19_600 and not shift.is_over_allowance()
+
+  shift.hold()
+  shift.release()
+  run(edit shift, 500)
+  expect shift.paper.wasted() == 20_400 and shift.is_over_allowance() and shift.stage is :ready
+
+  join_leaving(edit shift, 400)
+  expect shift.paper.wasted() == 20_800 and not shift.is_over_allowance()
+  expect standing(shift) == (200_000, 4000, 21)
+}
+
+test "the weaker of two days' papers decides, and the press stops gaining at 6 m/s" (seed: Int) {
+  var shift = Shift.of_night(seed), standings = List<(Int, Int)>()
+  for _ in 0..13 {
+    join_leaving(edit shift, 450)
+    standings.push((standing(shift).0, standing(shift).1))
+  }
+
+  expect shift.joins.map(join => join.strength)
+    == [1000, 860, 645, 645, 900, 740, 555, 555, 645, 645, 585, 585, 585]
+  expect standings[10..] == [(650_000, 5800), (700_000, 6000), (750_000, 6000)]
+}
+
+test "the join from roll 8 to roll 9 takes 740 N on smooth paper" (seed: Int) {
+  var shift = Shift.of_night(seed)
+  for _ in 0..7 { join_leaving(edit shift, 450) }
+  join_leaving(edit shift, shift.paper.running_roll().creases[0].to + 1000)
+  expect shift.joins[7].strength == 740
+}
