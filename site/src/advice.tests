@@ -244,3 +244,56 @@ test "that's so when it comes with the flag still more than 6 m from the core" {
 test "that's so when starting works again just after it has stopped working" {
   expect_last_call_while_coasting(:friday, -82_387_024_704)
 }
+
+// Stops at the first tick at which the flag is no farther than this from the core.
+fn wait_for_flag(edit shift: Shift, stub: Int) {
+  while shift.stage is :loading(_) { _ = shift.tick() }
+  for stride in [64, 8, 1] {
+    loop {
+      var later = copy shift
+      pass(edit later, stride)
+      some(:join_here(at_flag)) = flag.foresee(later) else break
+      if at_flag <= stub { break }
+      shift = later
+    }
+  }
+
+  pass(edit shift, 1)
+}
+
+// From the fourteenth change of roll on, the speed and the paper are those of the thirteenth.
+fn expect_night_is_fair(seed: Int, between: HalfSecond) {
+  var shift = Shift.of_night(seed)
+  for _ in 0..14 {
+    var called = copy shift
+    wait_for_cue(edit called, "Hold now!")
+    for delay in [0, 99, between] {
+      var obeyed = copy called
+      pass(edit obeyed, delay)
+      expect cue(obeyed) == "Hold now!"
+      join_on_first_fair_green(edit obeyed)
+    }
+
+    pass(edit called, 100)
+    expect cue(called).starts_with("Too late") and fair_greens(called).is_empty()
+
+    wait_for_flag(edit shift, 450)
+    join_on_first_fair_green(edit shift)
+    expect 400 <= shift.joins[shift.joins.size - 1].stub <= 450
+  }
+}
+
+test "at every change of a night's rolls, the flag nears the core and the last call can be obeyed" (
+  seed: Int,
+  between: HalfSecond,
+) {
+  set_time_limit(120s)
+  expect_night_is_fair(seed, between)
+}
+
+// As they're first dealt, these nights' ninth rolls have no fair green on the eighth's creases, or
+// a later one than on its smooth paper.
+test "that's so where Thursday's creases meet Friday's lopsided roll" {
+  set_time_limit(120s)
+  expect_night_is_fair(each(46, 71, 120, 138, 252, 257), 50)
+}

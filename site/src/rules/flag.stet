@@ -5,7 +5,7 @@ import ./shift { Shift }
 import ./spinner { full_pace, ticks_a_second }
 
 // A green is fair if it stays lit, at speed, for this long on end.
-const fair_ticks = ticks_a_second / 4
+pub const fair_ticks = ticks_a_second / 4
 
 // The stub is the length that the join would leave on the core.
 pub type Flag = join_here(stub: Size) | too_late | too_fast

@@ -1,11 +1,13 @@
 // The Night Run, whose rolls are fetched one at a time for as long as little enough is wasted.
-import random
+import random { Rng }
+import ./dancer { Band }
 import ./edition { Edition }
-import ./join { Join }
+import ./flag { fair_ticks }
+import ./join { Join, clean_slip }
 import ./ledger { Ledger }
 import ./paper { Paper }
 import ./roll { Roll }
-import ./spinner { Stride }
+import ./spinner { Spinner, Stride, brush_ticks, full_pace }
 
 const roll_length = 50_000
 
@@ -21,12 +23,46 @@ pub type Night {
 
 pub fn Night.new(seed: Int) -> Night { Night { seed } }
 
-// Rolls are numbered from 0 here. Each has its own generator, so play has no effect on the deal.
-pub fn Night.roll(self, number: Size) -> Roll {
+pub fn Night.first_rolls(self) -> List<Roll> {
+  var rng = random.new(@seed)
+  [deal_roll(0, edit rng), deal_roll(1, edit rng)]
+}
+
+// Rolls are numbered from 0 here.
+fn deal_roll(number: Size, edit rng: Rng) -> Roll {
   claim is_night_roll(number, result)
 
-  var rng = random.stream(@seed, number)
   Edition.all[min(number / 2, Int(Edition.saturday))].deal_roll(roll_length, edit rng)
+}
+
+// Thursday's creases and Friday's bulge leave so narrow a band that the patch could be out of
+// reach for too much of it. Such a roll is dealt again.
+fn Night.next_roll(self, paper: Paper, stride: Stride) -> Roll {
+  claim is_night_roll(paper.rolls.size, result)
+
+  running = paper.running_roll()
+  weakest = running.strength_between(0, running.length)
+  var rng = random.stream(@seed, paper.rolls.size)
+  loop {
+    fresh = deal_roll(paper.rolls.size, edit rng)
+    band = dancer.safe_band(min(weakest, fresh.strength), fresh.bulge)
+    if is_first_green_in(band, fresh, stride) { return fresh }
+  }
+}
+
+// Whether a roll that's spun up from rest stays in this band through the green that would be its
+// first fair one on any stronger paper.
+fn is_first_green_in(band: Band, fresh: Roll, stride: Stride) -> Bool {
+  var spinner = Spinner { angle: fresh.loaded_at }, paces = List<Int>()
+  while paces.size < fair_ticks {
+    spinner.drive()
+    spinner.turn(stride)
+    pace = spinner.patch_pace(fresh)
+    is_in_reach = spinner.reach(stride, brush_ticks) is some(reach) and spinner.is_patch_in(reach)
+    if is_in_reach and pace >= full_pace - clean_slip { paces.push(pace) } else { paces.clear() }
+  }
+
+  paces.all(pace => band.has(pace))
 }
 
 // Whether a roll is what the night should have at this number.
@@ -57,6 +93,6 @@ pub fn Night.is_over_allowance(self, paper: Paper) -> Bool {
 pub fn Night.follow_join(edit self, join: Join, edit paper: Paper, edit stride: Stride) {
   if join.is_daring() { @allowance += 1 }
   if @is_over_allowance(paper) { return }
-  paper.supply(@roll(paper.rolls.size))
   stride = min(stride + 1, top_stride)
+  paper.supply(@next_roll(paper, stride))
 }

@@ -115,7 +115,7 @@ pub fn Shift.new(stride: Stride, take rolls: List<Roll>) -> Shift {
 
 pub fn Shift.of_night(seed: Int) -> Shift {
   night = Night(seed)
-  Shift { ..Shift(first_stride, [night.roll(0), night.roll(1)]), night }
+  Shift { ..Shift(first_stride, night.first_rolls()), night }
 }
 
 pub fn Shift.is_over_allowance(self) -> Bool {
@@ -238,8 +238,9 @@ pub fn Shift.tick(edit self) -> Event? {
   }
 
   // A roll is fetched just when a join has held within the allowance.
-  claim if result == :held and @night is some(night) and not @is_over_allowance() {
-    @paper.rolls == old @paper.rolls + [night.roll(old @paper.rolls.size)]
+  claim if result == :held and @night is not none and not @is_over_allowance() {
+    @paper.rolls.size == old @paper.rolls.size + 1
+      and @paper.rolls[..@paper.rolls.size - 1] == old @paper.rolls
       and @stride == min(old @stride + 1, 30)
   } else {
     @paper.rolls == old @paper.rolls and @stride == old @stride
