@@ -131,14 +131,14 @@ canvas {
 .briefing p { margin: 0; padding-top: 0.8em; border-top: 1px solid var(--ink) }
 .briefing button { min-height: 2.8em; font-size: 1.15em; font-weight: 700 }
 
-.week { grid-area: desk; display: grid; grid-template-columns: repeat(6, 1fr); gap: 8px }
+.week { grid-area: desk; display: grid; grid-template-columns: repeat(7, 1fr); gap: 8px }
 
 .week button {
   display: grid;
   place-content: start;
   gap: 2px;
   padding: 0.7em 0.8em;
-  font-size: max(1.35cqw, 0.75rem);
+  font-size: max(1.25cqw, 0.75rem);
   border: 1px solid #cfc4a8;
   text-align: start;
 }
@@ -269,6 +269,7 @@ dialog.report > * { margin: 0 }
   .week button { font-size: 0.95rem }
   main:has(.briefing) { grid-template-areas: "header" "stage" "briefing" "desk" }
   .week { grid-template-columns: repeat(3, 1fr) }
+  .week button:last-child { grid-column: 1 / -1 }
 }
 
 /* On a phone that's on its side, the picture gets all the height and serves as the button. */

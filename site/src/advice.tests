@@ -73,10 +73,13 @@ fn expect_delivered(edition: Edition, seed: Int, delay: Int) {
 
 test "holding just as the cue says to delivers a Thursday" { expect_delivered(:thursday, 1, 0) }
 
+// The editions that have a fixed number of joins. The night's tests are at the end.
+type Weekday = Edition where it != :sunday
+
 type HalfSecond = Int where 0 <= it < 100
 
 test "any deal is delivered by holding at the first moment of the cue, the last, or any between" (
-  edition: Edition,
+  edition: Weekday,
   seed: Int,
   between: HalfSecond,
 ) {
@@ -85,7 +88,7 @@ test "any deal is delivered by holding at the first moment of the cue, the last,
 }
 
 test "the last call ends just when no fair green would come, at every change of roll" (
-  edition: Edition,
+  edition: Weekday,
   seed: Int,
 ) {
   set_time_limit(120s)

@@ -17,9 +17,7 @@ pub view Desk() {
 }
 
 pub view Targets(edition: Edition) {
-  (two, three) = edition.targets()
-
-  <small class="targets">"★★ at {two} · ★★★ at {three}"</small>
+  <small class="targets">{words.targets(edition)}</small>
 }
 
 // Where the paper has gone, as a bar and as a sum.
@@ -45,7 +43,7 @@ view Amount(name: Str, tenths: Int, ...div) {
 
 view BigButton() {
   live is_held = game.run.shift.is_held
-  live is_idle = game.run.shift.is_over() or not game.run.shift.paper.has_fresh_roll()
+  live is_idle = game.run.shift.is_over() or game.run.shift.is_on_last_roll()
   live label = match (game.phase, @is_held) {
     (:paused, true) => "Hold to carry on"
     (:paused, false) => "Press to carry on"

@@ -16,7 +16,7 @@ const longest_click = 500ms
 const closing_seconds = 2.5
 
 pub var phase = Phase.menu
-pub var run = demo_of(records.first_undelivered() else :saturday)
+pub var run = demo_of(records.first_unscored() else :sunday)
 
 // The edition's record as it stood before this shift was entered.
 pub var best_before: Int? = none
@@ -81,7 +81,7 @@ fn play(seconds: F64) {
 
 fn enter_result() {
   @best_before = records.best(@run.edition)
-  if @run.shift.stage is :delivered { records.enter(@run.edition, @run.shift.paper.web.copies) }
+  if @run.shift.score() is some(score) { records.enter(@run.edition, score) }
 }
 
 pub fn press(holder: Str) {

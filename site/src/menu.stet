@@ -24,7 +24,7 @@ pub view Week(chosen: Edition) {
   <div class="week" role="group" aria-label="Editions">
     for edition in Edition.all {
       <button class="plain" aria-pressed={edition == chosen} on.click={game.show_menu(edition)}>
-        <small>"{words.day(edition)} · {edition.joins} joins"</small>
+        <small>"{words.day(edition)} · {words.length(edition)}"</small>
         <strong>{edition.title}</strong>
         <Record edition={edition}/>
       </button>

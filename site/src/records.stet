@@ -8,14 +8,14 @@ Records is Json
 
 live saved = storage.slot("flying-splice.records", Records {})
 
-// This is none until the edition has been delivered.
+// This is none until a shift of the edition has scored.
 pub fn best(edition: Edition) -> Int? { @saved.value.best.get(edition.name) }
 
 pub fn stars(edition: Edition) -> Stars {
   best(edition).map(copies => edition.stars_for(copies)) else 0
 }
 
-pub fn first_undelivered() -> Edition? { Edition.all.first_where(edition => best(edition) is none) }
+pub fn first_unscored() -> Edition? { Edition.all.first_where(edition => best(edition) is none) }
 
 pub fn enter(edition: Edition, copies: Int) {
   @saved.change(it => it.best[edition.name] = max(copies, it.best.get(edition.name) else 0))

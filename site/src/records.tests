@@ -46,11 +46,11 @@ test "neither a demonstration nor a wreck sets a record" {
   tab.click("Start the press")
   wait_for_report(tab)
   tab.click("All editions")
-  expect shown(tab) == List.filled(6, "☆☆☆")
+  expect shown(tab) == List.filled(7, "☆☆☆")
 }
 
 test "records that can't be read count as none" {
-  expect shown(open_with_saved("ribbons")) == List.filled(6, "☆☆☆")
+  expect shown(open_with_saved("ribbons")) == List.filled(7, "☆☆☆")
 }
 
 test "a shift still gets its report when nothing can be saved" {

@@ -19,13 +19,13 @@ pub view Report(edition: Edition, shift: Shift) {
   >
     <p class="nameplate">{edition.title}</p>
     <h2>{story.headline(shift)}</h2>
-    if not shift.is_wrecked() {
-      stars = edition.stars_for(shift.paper.web.copies)
+    if shift.score() is some(score) {
+      stars = edition.stars_for(score)
       <p class="rating">
         <span class="stars" role="img" aria-label="{stars} of 3 stars">{words.stars(stars)}</span>
         <Targets edition={edition}/>
         if game.best_before is some(best) {
-          <b>{story.against_record(shift.paper.web.copies, best)}</b>
+          <b>{story.against_record(score, best)}</b>
         }
       </p>
     }

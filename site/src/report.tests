@@ -1,5 +1,8 @@
 import test_tabs { css, wait }
-import ./helpers { account, cue, numbers_in, print_monday, start_monday, wait_for_report }
+import ./helpers {
+  account, cue, make_join, numbers_in, open_game, print_monday, start_edition, start_monday,
+  wait_for_report,
+}
 
 with test_tabs
 
@@ -73,4 +76,13 @@ test "a key that's held through the end doesn't dismiss the report" {
   expect tab.count(css("dialog")) == 1
   tab.press("escape")
   expect tab.is_visible("Start the press")
+}
+
+test "Saturday's report leads on to Sunday" {
+  set_time_limit(120s)
+  tab = start_edition(open_game(), "Election Special")
+  for _ in 0..5 { make_join(tab) }
+  wait_for_report(tab)
+  tab.click("On to Sunday")
+  expect tab.texts(css(".dateline")) == ["Sunday's Night Run"] and tab.is_visible("Start the press")
 }

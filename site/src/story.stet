@@ -14,12 +14,19 @@ pub fn headline(shift: Shift) -> Text {
 }
 
 pub fn lead(shift: Shift) -> Text {
-  saved = "Only {shift.paper.web.copies.with_noun("copy", "copies")} got out."
+  copies = shift.paper.web.copies.with_noun("copy", "copies")
+  saved = if shift.night is none { "Only {copies} got out." } else { "{copies} got out." }
   match shift.stage {
     :torn(join) => "{cause_of_tear(join)} {saved}"
     :ran_out => "Roll {shift.paper.current + 1} ran out before a patch met the sheet. {saved}"
-    else => losses(shift)
+    else => "{cause_of_delivery(shift)} {losses(shift)}"
   }
+}
+
+fn cause_of_delivery(shift: Shift) -> Text {
+  night = shift.night else return "Every join held."
+  last = shift.paper.rolls.size
+  "Every join held, but the waste was over the allowance of {night.allowance} m, so roll {last} was the last."
 }
 
 fn cause_of_tear(join: Join) -> Text {
@@ -36,7 +43,7 @@ fn cause_of_tear(join: Join) -> Text {
 fn losses(shift: Shift) -> Text {
   pages = shift.paper.web.pages
   (joined, smudged) = (pages.count(page => page == :joined), pages.count(page => page == :smudged))
-  "Every join held. The night cost {list_losses(shift.paper.stubs, joined, smudged)}."
+  "The night cost {list_losses(shift.paper.stubs, joined, smudged)}."
 }
 
 // A join always spoils a page, so there's always something to list.

@@ -26,6 +26,20 @@ pub fn verdict(join: Join) -> Str {
 
 pub fn stars(count: Stars) -> Text { "★".repeat(count) + "☆".repeat(3 - count) }
 
+// A star that's just for finishing isn't listed.
+pub fn targets(edition: Edition) -> Text {
+  var parts = List<Text>()
+  for index, copies in edition.targets() {
+    if copies > 0 { parts.push("{"★".repeat(index + 1)} at {copies}") }
+  }
+
+  parts.join(" · ")
+}
+
+pub fn length(edition: Edition) -> Text {
+  if edition == :sunday { "endless" } else { "{edition.joins} joins" }
+}
+
 pub fn day(edition: Edition) -> Text { edition.name[..1].upper_ascii() + edition.name[1..] }
 
 pub table briefing(edition: Edition) -> Str {
@@ -35,6 +49,7 @@ pub table briefing(edition: Edition) -> Str {
   :thursday  => "Thin paper, with bands of creases. There's a smooth stretch between them."
   :friday    => "A fast press, with lopsided rolls and creased cores."
   :saturday  => "Flat out on the worst paper in the warehouse, with the whole town waiting."
+  :sunday    => "Each join fetches another roll and speeds up the press, until the waste is over your allowance of 20 m. Leave less than 2 m on a core to earn 1 m more."
 }
 
 // What the player should do now, or what has just happened.
@@ -44,6 +59,7 @@ pub fn cue(shift: Shift) -> Text {
     :brushing(_) => "The brush is down…"
     :settling(_, _) => "Stuck! Can the spring take it?"
     :loading(_) => "The join held. Here comes the next roll."
+    :last_roll if shift.night is not none => "Over the allowance. This is the last roll."
     :last_roll => "That was the last join. Let it run!"
     :delivered => "The edition is out."
     :torn(_) => "The sheet has torn!"

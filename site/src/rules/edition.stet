@@ -1,4 +1,4 @@
-// The week's six newspapers. Each brings a new difficulty, and deals its rolls afresh every time.
+// The week's newspapers. Each brings a new difficulty, and deals its rolls afresh every time.
 import random { Rng }
 import ./paper { press_length }
 import ./roll { Bulge, Roll, Strength, full_turn, girth }
@@ -8,6 +8,7 @@ import ./web { Span, page_length }
 
 pub type Creasing = smooth | at_core | in_bands
 
+// Sunday's row is only how the night starts, with two of Monday's rolls. night.stet has the rest.
 pub table Edition | title: Str | stride: Stride | joins: Size | strength: Strength | bulge: Bulge
     | creasing: Creasing {
   monday    | "Parish Gazette"   | 18 | 2 | 1000 | 0  | :smooth
@@ -16,6 +17,7 @@ pub table Edition | title: Str | stride: Stride | joins: Size | strength: Streng
   thursday  | "Airmail Weekly"   | 21 | 4 | 740  | 0  | :in_bands
   friday    | "Market Flyer"     | 25 | 4 | 860  | 25 | :at_core
   saturday  | "Election Special" | 27 | 5 | 780  | 30 | :in_bands
+  sunday    | "Night Run"        | 18 | 1 | 1000 | 0  | :smooth
 }
 
 // How long each roll lasts. This doesn't vary, so that one attempt can be compared with another.
@@ -25,6 +27,9 @@ const last_roll_seconds = 8
 // How many pages each join may cost, on average, for two stars and for three.
 const two_star_loss = 20
 const three_star_loss = 10
+
+// The copies that a night needs for each of its stars.
+const night_targets = [500, 1200, 2000]
 
 pub type Stars = Int where 0 <= it <= 3
 
@@ -39,10 +44,14 @@ fn Edition.roll_lengths(self) -> List<Size> {
 }
 
 pub fn Edition.deal(self, seed: Int) -> Shift {
+  claim (result.night is not none) == (self == :sunday)
+
   // No deal is easier than its edition, or harder.
   claim result.stride == @stride and result.paper.rolls.size == @joins + 1
   claim every roll in result.paper.rolls { roll.strength == @strength and roll.bulge == @bulge }
   claim every number in 0..@joins { is_creased_as(@creasing, result.paper.rolls[number].creases) }
+
+  if self == :sunday { return Shift.of_night(seed) }
 
   var rng = random.new(seed), rolls = List<Roll>()
   for number, length in @roll_lengths() {
@@ -92,14 +101,11 @@ fn creases(creasing: Creasing, edit rng: Rng) -> List<Span> {
   }
 }
 
-// The copies that it takes to earn two stars, and three. One is for finishing at all.
-pub fn Edition.targets(self) -> (Int, Int) {
+// The copies that it takes to earn each star. Except on Sunday, the first is for finishing at all.
+pub fn Edition.targets(self) -> List<Int> {
+  if self == :sunday { return night_targets }
   most = @roll_lengths().sum() / page_length
-  (most - @joins * two_star_loss, most - @joins * three_star_loss)
+  [0, most - @joins * two_star_loss, most - @joins * three_star_loss]
 }
 
-// The stars for a shift that was delivered with this many copies.
-pub fn Edition.stars_for(self, copies: Int) -> Stars {
-  (two, three) = @targets()
-  if copies >= three { 3 } else if copies >= two { 2 } else { 1 }
-}
+pub fn Edition.stars_for(self, score: Int) -> Stars { @targets().count(target => score >= target) }

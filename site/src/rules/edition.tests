@@ -5,7 +5,7 @@ import ./spinner
 test "Monday has 114.4 meters of paper, which would make 286 pages" {
   shift = Edition.monday.deal(1)
   expect shift.paper.rolls.map(roll => roll.length) == [42_400, 43_200, 28_800]
-  expect Edition.monday.targets() == (246, 266)
+  expect Edition.monday.targets() == [0, 246, 266]
   expect [0, 245, 246, 265, 266].map(copies => Edition.monday.stars_for(copies)) == [1, 1, 2, 2, 3]
 }
 
@@ -18,6 +18,7 @@ table difficulty(edition: Edition) -> (Int, Int, Int, Int, Int) {
   :thursday  => (4200, 5, 740, 0, 2)
   :friday    => (5000, 5, 860, 25, 1)
   :saturday  => (5400, 6, 780, 30, 2)
+  :sunday    => (3600, 2, 1000, 0, 0)
 }
 
 test "every deal has its edition's difficulty" (seed: Int) {
@@ -63,15 +64,30 @@ test "a stray tap at the start never makes a join" (edition: Edition, seed: Int)
 
 // The rolls last 30, 40, 40, 53, 53 and 64 seconds, and there's 6.4 m more in the press.
 test "each edition's stars allow 20 pages for a join, and then 10" {
-  expect Edition.all.map(edition => edition.targets())
+  expect Edition.all[..6].map(edition => (edition.targets()[1], edition.targets()[2]))
     == [(246, 266), (336, 366), (356, 386), (492, 532), (598, 638), (780, 830)]
 }
 
-test "the week ends on Saturday" {
-  expect Edition.monday.next() == :tuesday and Edition.saturday.next() is none
+test "a night has to earn even its first star" {
+  expect [0, 499, 500, 1199, 1200, 1999, 2000].map(copies => Edition.sunday.stars_for(copies))
+    == [0, 0, 1, 1, 2, 2, 3]
 }
 
-test "every deal can be printed" (edition: Edition, seed: Int) {
+test "the week ends on Sunday" {
+  expect Edition.monday.next() == :tuesday and Edition.saturday.next() == :sunday
+  expect Edition.sunday.next() is none
+}
+
+test "the old hand gets a few rolls into any night, and delivers it" (seed: Int) {
+  var shift = Edition.sunday.deal(seed)
+  old_hand.work_to_end(edit shift, 6000)
+  expect shift.stage is :delivered and shift.joins.size >= 3 and shift.is_over_allowance()
+}
+
+// The editions that have a fixed number of joins.
+type Weekday = Edition where it != :sunday
+
+test "every deal can be printed" (edition: Weekday, seed: Int) {
   set_time_limit(120s)
   var shift = edition.deal(seed)
   old_hand.work_to_end(edit shift, 6000)
@@ -107,7 +123,7 @@ fn try_each_green(take shift: Shift, margin: Int) -> Int {
 type Margin = Int where -4000 <= it <= 20_000
 
 test "letting go on the green makes a join that holds, at every change of roll" (
-  edition: Edition,
+  edition: Weekday,
   seed: Int,
   margin: Margin,
 ) {

@@ -126,6 +126,20 @@ pub fn Shift.is_over(self) -> Bool { @stage is :delivered | :torn(_) | :ran_out 
 
 pub fn Shift.is_wrecked(self) -> Bool { @stage is :torn(_) | :ran_out }
 
+// The good copies of a shift that has ended. Only a night keeps them after a wreck.
+pub fn Shift.score(self) -> Int? {
+  if @stage is :delivered or (@is_wrecked() and @night is not none) {
+    @paper.web.copies
+  } else {
+    none
+  }
+}
+
+// Whether the running roll is known to be the last. A night can't tell until its join has held.
+pub fn Shift.is_on_last_roll(self) -> Bool {
+  not @paper.has_fresh_roll() and (@night is none or @stage is not :settling(_, _))
+}
+
 // Whether a fresh roll is on the spindle, waiting to be joined.
 pub fn Shift.is_armed(self) -> Bool { @stage is :ready | :brushing(_) }
 
