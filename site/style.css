@@ -161,6 +161,19 @@ canvas {
 }
 .button-well { grid-column: -2; padding-bottom: 6px }
 
+.standing {
+  grid-column: 1 / -1;
+  display: flex;
+  gap: 0 1em;
+  margin: -4px 0;
+  font-variant-numeric: tabular-nums;
+}
+.standing > div { display: flex; align-items: baseline; gap: 0 0.4em; padding: 0 7px; border-radius: 3px }
+.standing dt { margin: 0; color: var(--faded-ink); font-size: 0.85em; white-space: nowrap }
+.standing dd { margin: 0; font-weight: 700; white-space: nowrap }
+.standing .warning { background: var(--patch); color: white }
+.standing .warning dt { color: inherit; font-weight: 700 }
+
 .count { min-width: 12.5em; font-variant-numeric: tabular-nums }
 .count p { margin: 0 }
 .count strong {
@@ -275,7 +288,9 @@ dialog.report > * { margin: 0 }
 /* On a phone that's on its side, the picture gets all the height and serves as the button. */
 @media (max-height: 480px) and (orientation: landscape) {
   main { gap: 6px; width: min(100% - 24px, (100dvh - 56px) * 1200 / 620) }
+  main:has(.standing) { width: min(100% - 24px, (100dvh - 84px) * 1200 / 620) }
   h1 { font-size: 1.4rem }
+  .standing { gap: 0; font-size: min(0.9rem, 2.7cqw) }
   .desk { grid-template-columns: 1fr }
 }
 
@@ -291,6 +306,8 @@ dialog.report > * { margin: 0 }
   .week { grid-template-columns: repeat(2, 1fr) }
   dialog.report { padding-inline: 12px }
   .desk { grid-template-columns: 1fr }
+  .standing { order: -2; justify-content: space-between; gap: 0; font-size: min(1rem, 4.4cqw) }
+  .standing > div { display: block }
   .button-well { order: -1 }
   .big-button { font-size: 1.3rem }
 }

@@ -7,6 +7,7 @@ import ./words
 
 pub view Desk() {
   <div class="desk">
+    if game.run.shift.night is some(night) { <Standing allowance={night.allowance}/> }
     <div class="count">
       <p><strong>{game.run.shift.paper.web.copies}</strong> " good copies"</p>
       <Targets edition={game.run.edition}/>
@@ -14,6 +15,23 @@ pub view Desk() {
     <Account ledger={Ledger.of(game.run.shift.paper)}/>
     <Holdable class="button-well"><BigButton/></Holdable>
   </div>
+}
+
+// How a night is going.
+view Standing(allowance: Int) {
+  live is_over = game.run.shift.is_over_allowance()
+  live wasted = words.tenths_as_meters(Ledger.of(game.run.shift.paper).wasted)
+
+  <dl class="standing">
+    <div><dt>"Roll"</dt><dd>{game.run.shift.paper.current + 1}</dd></div>
+    <div><dt>"Speed"</dt><dd>{words.speed(game.run.shift.stride)}</dd></div>
+    <div class.warning={@is_over}>
+      <dt aria-live="polite">
+        if @is_over { "Over the allowance!" } else { "Waste" }
+      </dt>
+      <dd>"{@wasted} of {allowance} m allowed"</dd>
+    </div>
+  </dl>
 }
 
 pub view Targets(edition: Edition) {

@@ -45,11 +45,16 @@ pub fn wait_for_green(tab: BrowserTab) {
 // within 3.7 seconds, which is too soon to be fair.
 pub fn make_join(tab: BrowserTab) {
   wait_for_cue(tab, "Hold to spin up")
+  join_at_once(tab)
+  wait_for_cue(tab, "Stuck!")
+}
+
+// Holds from now, and lets go on the first green that's sure to be fair.
+pub fn join_at_once(tab: BrowserTab) {
   tab.key_down("space")
   wait(3700ms)
   wait_for_green(tab)
   tab.key_up("space")
-  wait_for_cue(tab, "Stuck!")
 }
 
 // Taps the button twice a second. The fresh roll doesn't move, so each tap only scuffs the sheet.
@@ -64,6 +69,9 @@ pub fn scuff(tab: BrowserTab, taps: Int) {
 pub fn account(tab: BrowserTab, within: Str) -> List<Text> {
   tab.texts(css("{within} .account dd"))
 }
+
+// The roll, the speed and the waste that a night's desk shows, each after its label.
+pub fn standing(tab: BrowserTab) -> List<Text> { tab.texts(css(".standing :is(dt, dd)")) }
 
 pub fn wait_for_report(tab: BrowserTab) {
   expect becomes_true(20s, () => tab.count(css("dialog")) == 1)

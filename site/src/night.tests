@@ -1,8 +1,8 @@
 // The Night Run, as it's played on the page.
 import test_tabs { BrowserTab, css, wait }
 import ./helpers {
-  account, cue, make_join, numbers_in, open_game, open_with_saved, start_edition, wait_for_cue,
-  wait_for_green, wait_for_report,
+  account, cue, join_at_once, make_join, numbers_in, open_game, open_with_saved, scuff, standing,
+  start_edition, wait_for_cue, wait_for_green, wait_for_report,
 }
 
 with test_tabs
@@ -28,6 +28,7 @@ test "a night that's left alone scores 109 copies, beside the week's records" {
   expect week[0] == "★★★ best 280" and tab.texts(css(".dateline")) == ["Sunday's Night Run"]
   tab.click("Start the press")
   expect account(tab, ".desk") == ["0.0 m", "0.0 m", "100.0 m", "100.0 m"]
+  expect standing(tab) == ["Roll", "1", "Speed", "3.6 m/s", "Waste", "0.0 m of 20 m allowed"]
   expect tab.texts(css(".desk .targets")) == ["★ at 500 · ★★ at 1200 · ★★★ at 2000"]
 
   wait_for_report(tab)
@@ -47,15 +48,11 @@ test "the next roll is supplied once the spring has settled, and the button wait
   tab = start_edition(open_game(), "Night Run")
   make_join(tab)
   expect account(tab, ".desk")[3] == "100.0 m" and tab.is_visible("Hold to spin")
+  expect standing(tab)[..4] == ["Roll", "2", "Speed", "3.6 m/s"]
   wait_for_cue(tab, "The join held.")
   expect account(tab, ".desk")[3] == "150.0 m"
-}
-
-fn join_at_once(tab: BrowserTab) {
-  tab.key_down("space")
-  wait(3700ms)
-  wait_for_green(tab)
-  tab.key_up("space")
+  wasted = "{account(tab, ".desk")[1]} of 20 m allowed"
+  expect standing(tab) == ["Roll", "2", "Speed", "3.8 m/s", "Waste", wasted]
 }
 
 test "a join that's made at once goes over the allowance, and the night is delivered" {
@@ -64,6 +61,7 @@ test "a join that's made at once goes over the allowance, and the night is deliv
   join_at_once(tab)
   wait_for_cue(tab, "Over")
   expect cue(tab) == "Over the allowance. This is the last roll." and tab.is_visible("Hands off")
+  expect standing(tab)[3..5] == ["3.6 m/s", "Over the allowance!"]
 
   wait_for_report(tab)
   [copies] = numbers_in(tab, "dialog h2") else panic("the headline has no count")

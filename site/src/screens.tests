@@ -1,6 +1,8 @@
 // What a player has to read mustn't be cut off, whatever the size of the screen.
-import test_tabs { BrowserTab, css }
-import ./helpers { open_with_saved, print_monday, start_monday, wait_for_cue }
+import test_tabs { BrowserTab, css, wait }
+import ./helpers {
+  join_at_once, open_game, open_with_saved, print_monday, start_edition, start_monday, wait_for_cue,
+}
 
 with test_tabs
 
@@ -62,4 +64,28 @@ test "the report fits every screen" {
   tab = start_monday()
   print_monday(tab)
   expect_all_in_view(tab)
+}
+
+test "Sunday's briefing fits every screen, and so does a long night's record" {
+  set_time_limit(120s)
+  tab = open_with_saved(`{"best":{"sunday":123456}}`)
+  tab.click(css(".week button", showing: "Night Run"))
+  expect_all_in_view(tab)
+}
+
+test "a night's figures and its warning are in view with the picture, on a phone either way up" {
+  set_time_limit(120s)
+  (width, height) = each((280, 568), (390, 664), (568, 320), (844, 390), (1366, 768))
+  tab = open_game()
+  tab.resize(width, height)
+  _ = start_edition(tab, "Night Run")
+  join_at_once(tab)
+  wait_for_cue(tab, "Over")
+  expect tab.count(css(".standing .warning")) == 1
+  for box in tab.bounding_boxes(css("canvas, .standing > div")) {
+    expect box.x >= 0.0 and box.x + box.width <= F64(width)
+    expect box.y >= 0.0 and box.y + box.height <= F64(height)
+  }
+
+  expect not tab.overflows_horizontally(css("html"))
 }

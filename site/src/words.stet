@@ -3,7 +3,7 @@ import ./rules/edition { Edition, Stars }
 import ./rules/flag
 import ./rules/join { Join, clean_slip }
 import ./rules/shift { Shift }
-import ./rules/spinner { full_pace, ticks_a_second }
+import ./rules/spinner { Stride, full_pace, ticks_a_second }
 
 // The cue says to wait until the flag is no farther than this from the core.
 const comfortable_margin = 6000
@@ -15,6 +15,10 @@ pub fn meters(millimeters: Int) -> Text { tenths_as_meters(millimeters / 100) }
 pub fn tenths_as_meters(tenths: Int) -> Text { "{tenths / 10}.{tenths % 10} m" }
 
 expect meters(0) == "0.0 m" and meters(12_399) == "12.3 m"
+
+pub fn speed(stride: Stride) -> Text { "{meters(stride * ticks_a_second)}/s" }
+
+expect speed(18) == "3.6 m/s" and speed(30) == "6.0 m/s"
 
 pub fn verdict(join: Join) -> Str {
   if join.is_clean() {
