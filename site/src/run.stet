@@ -21,6 +21,10 @@ pub type Run {
   spare_ticks: F64 = 0.0,
   // This goes from 0 when the brush is up to 1 when it's down.
   pub readonly brush_travel: F64 = 0.0,
+  // The ticks since the last patch stuck, which stop when the press does. It's large if none has.
+  pub readonly ticks_since_join: F64 = 1e6,
+  // This is the player's time, so it doesn't go faster on the last roll.
+  pub readonly seconds_since_held: F64 = 0.0,
   pub readonly seconds_since_end: F64 = 0.0,
 }
 
@@ -47,6 +51,7 @@ pub fn Run.release(edit self, is_wary: Bool = false) {
 
 pub fn Run.advance(edit self, seconds: F64) -> List<Event> {
   if @shift.is_over() { @seconds_since_end += seconds }
+  @seconds_since_held += seconds
   speed = if @shift.stage is :last_roll { last_roll_speedup } else { 1.0 }
   @spare_ticks += seconds * speed * F64(ticks_a_second)
 
@@ -61,8 +66,11 @@ pub fn Run.advance(edit self, seconds: F64) -> List<Event> {
 
 fn Run.tick(edit self) -> Event? {
   if @is_demo { old_hand.work(edit @shift, old_hand_margin) }
+  if not @shift.is_over() { @ticks_since_join += 1.0 }
   event = @shift.tick()
   @pin_flag()
+  if event == :stuck { @ticks_since_join = 0.0 }
+  if event == :held { @seconds_since_held = 0.0 }
 
   // The brush comes down much faster than it goes back up.
   if event == :stuck { @brush_travel = 1.0 }
@@ -73,9 +81,3 @@ fn Run.tick(edit self) -> Event? {
 
 // How far the web has been pulled, in millimeters. It turns the press's cylinders.
 pub fn Run.travel(self) -> F64 { F64(@shift.paper.web.length + @shift.paper.tail_gap) }
-
-// The ticks since the last patch stuck, which stop when the press does. It's large if none has.
-pub fn Run.ticks_since_join(self) -> F64 {
-  join = @shift.paper.web.joins.last() else return 1e6
-  (@travel() - F64(join)) / F64(@shift.stride)
-}

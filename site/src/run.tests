@@ -20,3 +20,14 @@ test "the last roll goes by three times as fast, and no other part of a shift do
     expect run.travel() - travel == (if stage is :last_roll { 1350.0 } else { 450.0 })
   }
 }
+
+test "the time since a join runs on evenly as a night's press speeds up" {
+  var run = Run(:sunday, 1, is_demo: true)
+  while not run.advance(0.005).has(:stuck) {}
+  for ticks in 0..400 {
+    expect run.ticks_since_join == F64(ticks)
+    _ = run.advance(0.005)
+  }
+
+  expect run.shift.stride == 19
+}
