@@ -1,6 +1,7 @@
 // A player who does as the page advises gets a join. These find the fair greens for themselves, by
 // holding the button until the old roll runs out and watching its light.
 import random
+import ./helpers { watch }
 import ./rules/edition { Edition }
 import ./rules/flag { Flag }
 import ./rules/shift { Shift }
@@ -101,10 +102,6 @@ test "the last call ends just when no fair green would come, at every change of 
     expect fair_greens(too_late).is_empty()
     join_on_first_fair_green(edit shift)
   }
-}
-
-fn watch(edit run: Run, ticks: Int) {
-  for _ in 0..ticks { _ = run.advance(0.005) }
 }
 
 fn stub_at_flag(run: Run) -> Int {

@@ -1,7 +1,10 @@
-// Ways for a page test to play the game.
+// Ways for a test to play the game.
 import test_tabs { BrowserTab, becomes_true, css, open_tab, wait }
 import ./picture/ink { Lettering, Pen, Point }
 import ./picture/room
+import ./rules/flag
+import ./rules/shift { Shift }
+import ./run { Run }
 
 // Ten frames a second is the fewest at which the press still keeps time. Reduced motion keeps
 // the report from spinning in, which it does in real time and not in the test's.
@@ -112,4 +115,39 @@ pub fn lettered_at(x: F64, y: F64) -> Text {
   })
 
   latest?.args.text else panic("nothing has been lettered at ({x}, {y})")
+}
+
+pub fn watch(edit run: Run, ticks: Int) {
+  for _ in 0..ticks { _ = run.advance(0.005) }
+}
+
+fn is_fair_from_now(take shift: Shift) -> Bool {
+  for _ in 0..50 {
+    if not flag.is_pinned(shift) { return false }
+    _ = shift.tick()
+  }
+
+  true
+}
+
+// Holds when the flag is this far from the core, lets go as the first fair green comes on, and stops
+// when the join has held.
+pub fn join_at_flag(edit run: Run, stub: Int) {
+  while run.shift.stage is :loading(_) { watch(edit run, 1) }
+  some(:join_here(at_flag)) = run.flag() else panic("the flag isn't green")
+  watch(edit run, (at_flag - stub).ceil_div(run.shift.stride))
+  run.hold()
+  while not (flag.is_pinned(run.shift) and is_fair_from_now(run.shift)) {
+    if run.shift.is_over() { panic("no fair green came") }
+    watch(edit run, 1)
+  }
+
+  run.release()
+  while run.shift.stage is :brushing(_) | :settling(_, _) { watch(edit run, 1) }
+}
+
+pub fn daring_night(seed: Int, joins: Int) -> Run {
+  var run = Run(:sunday, seed)
+  for _ in 0..joins { join_at_flag(edit run, 450) }
+  run
 }

@@ -44,7 +44,10 @@ view Joins(rows: List<JoinRow>) {
     data_table.column("stub", "Left", sortable: false),
     data_table.column("verdict", "Verdict", sortable: false),
   ]
-  live table = data_table.table(rows, row => "{row.number}", @columns)
+
+  // However many joins there were, they're all on one page.
+  live query = data_table.Query { page_size: rows.size }
+  live table = data_table.table(rows, row => "{row.number}", @columns, @query)
 
   <data_table.Table table={@table} label="Joins" cards={false}/>
 }

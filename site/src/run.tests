@@ -1,3 +1,5 @@
+import ./helpers { daring_night }
+
 test "the press runs at the same speed at any frame rate" {
   frames = each(16, 64, 128)
   var run = Run(:monday, 1)
@@ -30,4 +32,11 @@ test "the time since a join runs on evenly as a night's press speeds up" {
   }
 
   expect run.shift.stride == 19
+}
+
+test "a night of joins at 0.45 m is still going after a hundred of them" (seed: Int) {
+  set_time_limit(120s)
+  shift = daring_night(seed, 100).shift
+  expect shift.joins.size == 100 and shift.stage is :loading(_)
+  expect shift.paper.web.copies > 12_000 and shift.paper.supplied == 102 * 50_000
 }
