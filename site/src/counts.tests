@@ -2,8 +2,8 @@
 // the page gives a count, on shifts in which some of the pages are spoiled.
 import test_tabs { BrowserTab, css, wait }
 import ./helpers {
-  Reader, account, lettered_at, make_join, numbers_in, open_with_saved, print_monday, scuff,
-  start_edition, start_monday, wait_for_cue, wait_for_green, wait_for_report,
+  Reader, account, lettered_at, make_join, numbers_in, open_game, open_with_saved, print_monday,
+  scuff, start_edition, start_monday, wait_for_cue, wait_for_green, wait_for_report,
 }
 import ./picture/ink { Lettering }
 
@@ -91,4 +91,14 @@ test "the picture's other figures follow the shift" {
   stamp = lettered_at(0.0, 20.0)
   wait_for_report(tab)
   expect stamp == "{tab.texts(css("dialog tbody td:nth-child(4)"))[0]} left on the core"
+}
+
+test "a night's nameplate gives the roll, and no total" {
+  set_time_limit(120s)
+  tab = start_edition(open_game(), "Night Run")
+  make_join(tab)
+  wait(3s)
+  expect lettered_at(812.0, 514.0) == "ROLL 2"
+  expect not Lettering.write.calls.any(call => call.args.text.starts_with("ROLL 2 OF"))
+  expect folder_counter() == pages_printed(tab, ".desk").zero_pad(4)
 }

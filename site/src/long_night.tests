@@ -1,9 +1,10 @@
 // Nights that are kept going on the page, by joins at the very end of each roll.
 import test_tabs { BrowserTab, becomes_true, css, wait }
 import ./helpers {
-  account, cue, join_at_once, numbers_in, open_game, open_with_saved, scuff, standing,
+  account, color, cue, join_at_once, numbers_in, open_game, open_with_saved, scuff, standing,
   start_edition, wait_for_cue, wait_for_report,
 }
+import ./picture/ink
 
 with test_tabs
 
@@ -103,6 +104,22 @@ test "a night that's given up at 1,500 copies leaves the record as it was" {
   tab.click("Pause")
   tab.click("Give up this shift")
   expect record(tab) == "★★☆ best 1300"
+}
+
+// The right-hand bundles of the first row, the third and the fifth.
+fn has_bundles(tab: BrowserTab) -> List<Bool> {
+  [581.0, 519.0, 457.0].map(y => color(tab, 1154.0, y) == ink.paper)
+}
+
+test "a night's bundles are carried off at 600 copies, and the stack starts again" {
+  set_time_limit(180s)
+  tab = start_edition(open_game(), "Night Run")
+  dare(tab, 4)
+  expect becomes_true(8s, () => copies(tab) >= 500)
+  expect has_bundles(tab) == [true, true, false]
+  join_at_the_core(tab)
+  wait(1s)
+  expect 610 <= copies(tab) < 650 and has_bundles(tab) == [false, false, false]
 }
 
 fn is_on_screen(tab: BrowserTab, target: Str) -> Bool {

@@ -13,6 +13,13 @@ const bundle_width = 44.0
 const bundle_height = 30.0
 const bundles_a_row = 3
 
+// A night's bundles are carried off four rows at a time, while this many more copies are printed.
+const bundles_a_load = 12
+const copies_while_carried = 8.0
+
+// The counter has room for this many digits at their full size.
+const counter_digits = 5
+
 // A page is in the air while this many more come off the press.
 const pages_in_flight = 5
 
@@ -23,7 +30,8 @@ pub fn draw(pen: Pen, run: Run) {
   web = run.shift.paper.web
   draw_nameplate(pen, run)
   ink.box(pen, folder_mouth.moved(-12.0, 60.0), 14.0, floor - folder_mouth.y - 60.0, ink.dark_iron)
-  draw_bundles(pen, web.copies)
+  draw_carried_load(pen, run)
+  draw_bundles(pen, copies_in_stack(run))
   for number in max(web.pages.size - pages_in_flight, 0)..web.pages.size {
     draw_flying_page(pen, run, number)
   }
@@ -41,6 +49,11 @@ fn draw_nameplate(pen: Pen, run: Run) {
   pen.fill_style = ink.print
   pen.fill_text(run.edition.title, 812, 464, 156)
 
+  if run.shift.night is some(_) {
+    ink.label(pen, "ROLL {paper.current + 1}", at(812.0, 514.0), 22, ink.steel)
+    return
+  }
+
   // There's a lamp for each roll, which stays lit once the roll has been on the press.
   for number in 0..paper.rolls.size {
     lamp = at(812.0 + 24.0 * (F64(number) - F64(paper.rolls.size - 1) / 2.0), 504.0)
@@ -54,8 +67,37 @@ fn draw_nameplate(pen: Pen, run: Run) {
 fn draw_folder(pen: Pen, copies: Int) {
   ink.box(pen, folder_mouth.moved(-44.0, -20.0), 116.0, 84.0, ink.iron, rounding: 10.0)
   ink.box(pen, folder_mouth.moved(-32.0, -4.0), 92.0, 38.0, ink.panel, rounding: 4.0)
-  ink.label(pen, copies.zero_pad(4), folder_mouth.moved(14.0, 16.0), 30, ink.paper)
+  digits = copies.zero_pad(4)
+  ink.label(pen, digits, folder_mouth.moved(14.0, 16.0), counter_size(digits.size), ink.paper)
   ink.label(pen, "COPIES", folder_mouth.moved(14.0, 49.0), 12, ink.paper)
+}
+
+fn counter_size(digits: Int) -> Int { 30 * counter_digits / max(digits, counter_digits) }
+
+// A digit is 0.56 of its size wide, and the counter's window is 92.
+expect [4, 5].map(digits => counter_size(digits)) == [30, 30]
+expect [5, 6, 7, 8, 9].all(digits => counter_size(digits) * digits * 56 < 92 * 100)
+
+// None of the other editions prints enough to reach the counter.
+fn copies_in_stack(run: Run) -> Int {
+  copies = run.shift.paper.web.copies
+  if run.shift.night is none { copies } else { copies % (bundles_a_load * copies_a_bundle) }
+}
+
+fn draw_carried_load(pen: Pen, run: Run) {
+  web = run.shift.paper.web
+  if copies_in_stack(run) == web.copies { return }
+
+  // Counting the part of a copy that's through the folder keeps the load from moving in jerks.
+  through = run.travel() - F64(press_length + web.pages.size * page_length)
+  part = if web.grade(web.pages.size) == :good { through / F64(page_length) } else { 0.0 }
+  progress = (F64(copies_in_stack(run)) + part) / copies_while_carried + 2.0 * run.seconds_since_end
+  if progress >= 1.0 { return }
+
+  pen.save()
+  pen.translate(150.0 * ink.ease(progress, 0.0, 1.0), 0)
+  draw_bundles(pen, bundles_a_load * copies_a_bundle)
+  pen.restore()
 }
 
 // The bottom left corner of the numbered bundle.
@@ -95,7 +137,7 @@ fn draw_flying_page(pen: Pen, run: Run, number: Int) {
   if progress >= 1.0 { return }
 
   page = web.pages[number]
-  stack = bundle_place(web.copies / copies_a_bundle).moved(bundle_width / 2.0, -14.0)
+  stack = bundle_place(copies_in_stack(run) / copies_a_bundle).moved(bundle_width / 2.0, -14.0)
   target = if page == :good { stack } else { bin.moved(0.0, 12.0) }
   pen.save()
   pen.translate(mix(outlet.x, target.x, progress), mix(outlet.y, target.y, progress * progress))
