@@ -72,6 +72,9 @@ pub fn cue(shift: Shift) -> Text {
 }
 
 fn cue_while_waiting(shift: Shift) -> Str {
+  // flag.stet and promise.stet go on from here to a fair green, and to a join that holds.
+  claim if result == "Hold now!" { flag.foresee(shift) is some(:join_here(_)) }
+
   // The motor only gains, so holding any sooner would soon take the roll past the green again.
   if patch_pace(shift) > full_pace {
     if shift.has_missed { return "Missed. Let the roll slow to 100%, then hold again." }

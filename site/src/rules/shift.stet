@@ -128,6 +128,9 @@ pub fn Shift.is_wrecked(self) -> Bool { @stage is :torn(_) | :ran_out }
 
 // The good copies of a shift that has ended. Only a night keeps them after a wreck.
 pub fn Shift.score(self) -> Int? {
+  claim if result is some(score) { @is_over() and score * page_length == @paper.printed() }
+  claim (result is none) == (not @is_over() or (@night is none and @stage is not :delivered))
+
   if @stage is :delivered or (@is_wrecked() and @night is not none) {
     @paper.web.copies
   } else {
