@@ -7,6 +7,7 @@ It's written in Stet, whose pages are experimental. It has only been tried in Ch
     stet run --watch    # serves it at http://127.0.0.1:8080, and needs Node 22.15 or later
     stet test           # the page tests need Chromium
     stet prove
+    slow/hundred_joins.sh    # plays a night of 100 joins on the page, in about four minutes
 
 ## How to play
 
@@ -24,7 +25,7 @@ Creased layers have three quarters of their paper's strength. A lopsided roll tu
 
 Escape pauses, and so does leaving the window. If that broke into a hold, the press stays stopped until the button has been held for half a second, and then carries on with that hold. Letting go sooner changes nothing. Keys and fingers that overlap count as one hold. Any other pause ends at once, and the press of the button that ends it does nothing else. For the first half second after that, or after a shift starts, holding spins the roll as usual, but letting go brings the brush down only on the green.
 
-Below ten frames a second the press slows down, so that it never leaps ahead of you. The last roll needs no join, and goes by three times as fast. The browser keeps your best count for each edition that you've finished. The report leaves out a loss that's zero, or that would read as 0.0 m.
+Below ten frames a second the press slows down, so that it never leaps ahead of you. The last roll needs no join, and goes by three times as fast. The browser keeps your best count for each edition that you've finished, and the page opens on the first that has none, or else on Sunday. The report leaves out a loss that's zero, or that would read as 0.0 m.
 
 ## The Night Run
 
@@ -36,27 +37,32 @@ The allowance of waste starts at 20 m. At the moment that a join has held, these
 2. If Wasted, as the desk shows it, is no more than the allowance, the next roll is fetched and the press speeds up by 0.2 m/s. It starts at 3.6 m/s, and never passes 6.0 m/s.
 3. Otherwise the running roll is the last, and the night is delivered once it has run through.
 
+A fresh roll is dealt again if the old roll's creases could cost it its first fair green. That can happen only to roll 9, where Friday's bulge and Thursday's creases leave a band of 97.9% to 103%. Without that, about one night in forty would have no fair green near roll 8's core.
+
 The desk shows the roll's number, the press's speed and the waste against the allowance, and warns while it's over. A join's stamp shows for two seconds from when it has held, with "+1 m" if it earned that. Those seconds stop for a pause, and don't go faster on the last roll.
 
-A night scores its good copies even if it ends in ribbons, but not if it's given up. It earns one star at 500, two at 1,200 and three at 2,000.
+A night scores its good copies even if it ends in ribbons, but not if it's given up. It earns one star at 500, two at 1,200 and three at 2,000. Its bundles are carried off at every 600 copies.
 
 ## The rules that it keeps
 
-These are proved, for any rolls and any use of the button.
+These are proved of all seven editions, for any rolls and any use of the button.
 
-- **Printed, wasted and remaining paper always add up to the whole length supplied,** and none of them is negative. Paper that's inside the press counts as remaining until it's cut into pages, or swept out as waste when the shift ends. The figures that are worked out for the page add up too, after they're rounded to tenths of a meter.
+- **Printed, wasted and remaining paper always add up to the whole length supplied so far,** and none of them is negative. Paper that's inside the press counts as remaining until it's cut into pages, or swept out as waste when the shift ends. The figures that are worked out for the page add up too, after they're rounded to tenths of a meter.
 - **A join holds only if the patch makes contact and the tension stays within that paper's strength.** The roll changes only while the brush is down and the patch is under it, and the brush comes down only when the button is let go. The brush never speeds the fresh roll or pulls the patch toward it. The join is judged by the patch's own speed and by the weaker of the two papers, creases included, at every step until the spring has settled, and ordinary running never overloads it after that.
 - **Pages containing a join never count as good copies,** even if they have just a millimeter of it. Nor do smudged pages, and every other page that reaches the folder does.
 - **Letting go on the green makes a join that holds,** at any change of roll, however little of the old roll is left, and whatever is done with the button afterward (rules/promise.stet).
-- **If the flag's forecast is green when a hold starts, a fair green comes before the old roll runs out,** and letting go as it comes on joins just where the forecast said (rules/flag.stet). The rest of the flag's rules are only tested.
+- **If the flag's forecast is green when a hold starts, a fair green comes before the old roll runs out,** and letting go as it comes on joins just where the forecast said (rules/flag.stet). The cue says "Hold now!" only on such a forecast. The rest of the flag's rules are only tested.
+- **A roll is fetched just when a night's join has held within the allowance, and a shift's speed and supply change at no other time.** That goes by the waste as it's rounded for the desk, after the join has earned its meter. Each fetch adds one roll and 0.2 m/s, up to 6.0 m/s. The allowance is 20 m, and 1 m for each join that has held with less than 2 m on the core. A night reaches its last roll only when it's over the allowance.
+- A shift scores just its good copies, and only once it has ended. A wreck scores only in a night.
 - A join whose speed is in the safe band for its paper never tears, and one whose jerk is more than the paper can take, however a lopsided roll's tug falls, never holds.
 - A join that's more than 2.5% too slow or too fast smudges the first whole page after it. Nothing else smudges the sheet but a brush that has stayed down for its whole time without meeting the patch.
 - The press draws paper at full speed for as long as the shift lasts and the running roll has any.
 - An edition is delivered only when all of its paper has been used, and every whole page has been cut. Short of that, a shift ends only by a join that's outside the safe band, or by a roll that's bare.
 
-Two more are proved.
+Three more are proved.
 
-- Every deal has the speed, the number of rolls, the paper and the bulge that the table of editions gives, and that table's kind of creases on each roll that has to be changed.
+- Every deal from Monday to Saturday has the speed, the number of rolls, the paper and the bulge that the table of editions gives, and that table's kind of creases on each roll that has to be changed.
+- A night starts with two rolls at 3.6 m/s, and each of its rolls is 50 m, with the strength, the bulge and the kind of creases of its day.
 - The page never hands the press more than a tenth of a second at a time. This proof relies on Stet's model of a page, which is experimental.
 
 The proofs stop at the rules' own figures, and say nothing about what's drawn. They also cover only calls that return: an index or a range that the compiler can't prove safe is checked at run time.
@@ -67,6 +73,8 @@ These are only tested.
 - That the dial, the arc and the button show green when the rules do.
 - That the flag is drawn where it's forecast, and stays there, and that letting go later in a fair green joins within 0.3 m of it. That it's red only when no fair green would come, and gives the right reason.
 - When each cue shows, and that a hold at any moment of "Hold now!" delivers the edition, on generated deals.
+- That "Hold now!" shows for a full half second at every change of a night's rolls, and that the flag comes within 0.45 m of the core. Each fetched roll is checked for a fair green as it's dealt. That the check is enough, and that some deal always passes it, is tested on generated nights.
+- A night's desk, warning, stamp, bundles and report, on a phone too. The page plays 26 joins in the tests and 100 in slow/, and the rules play 100 on generated nights.
 - That no click shorter than half a second on a stopped press brings the brush down, and that the half second after a start is timed as it should be.
 - That a muted page starts no sound, and its motor is silent. The tests hear the sounds as they're handed to the browser.
 - The formulas for the spring, the motor, a lopsided roll and a crease's strength. They're a toy's, and the proofs take them as given.
@@ -78,7 +86,7 @@ These are only tested.
 - That the cue, the desk and the report fit screens from 280 to 1,920 pixels wide. On the narrowest, the report's table scrolls sideways.
 - The controls, the words that the page shows, and the picture's gauges and numbers. The tests read the gauges as pixels, and the numbers as they're handed to the canvas.
 
-No test covers the scenery, which has only been looked at. Nobody has listened to the sound.
+No test covers the scenery or the shape of the wrinkles, which have only been looked at. A long night's smoothness was measured by hand, with `stet profile`: a frame's scripts took about 2 ms from the first roll to the hundredth. Nobody has listened to the sound.
 
 ## The code
 
@@ -86,11 +94,11 @@ Everything is in site/src.
 
 | | |
 |-|-|
-| rules/ | The game, with no page in it. Start at shift.stet. Paper is counted in whole millimeters, and time in 200ths of a second. |
+| rules/ | The game, with no page in it. Start at shift.stet, and see night.stet for Sunday. Paper is counted in whole millimeters, and time in 200ths of a second. |
 | run.stet, game.stet | Frames into ticks, the flag that's shown, and keys and pointers into the button |
 | picture/ | The canvas. Start at scene.stet. |
 | app.stet, stage.stet, menu.stet, desk.stet, report.stet | The views |
 | words.stet, story.stet | The cues, and the front page's story |
 | records.stet, sound.stet | Best counts, and sound |
 
-The page uses Stet's look, icons, dialog and data table. It leaves out widgets/shortcuts, which runs a command when a key goes down, because the game's one control depends on when the key comes up.
+The page uses Stet's look, icons, dialog and data table. It leaves out widgets/shortcuts, which runs a command when a key goes down, because the game's one control depends on when the key comes up. It leaves out widgets/toasts too, since a join's stamp belongs in the picture, and has to stop with the press.
