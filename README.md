@@ -74,7 +74,7 @@ These are only tested.
 - That the flag is drawn where it's forecast, and stays there, and that letting go later in a fair green joins within 0.3 m of it. That it's red only when no fair green would come, and gives the right reason.
 - When each cue shows, and that a hold at any moment of "Hold now!" delivers the edition, on generated deals.
 - That "Hold now!" shows for a full half second at every change of a night's rolls, and that the flag comes within 0.45 m of the core. Each fetched roll is checked for a fair green as it's dealt. That the check is enough, and that some deal always passes it, is tested on generated nights.
-- A night's desk, warning, stamp, bundles and report, on a phone too. The page plays 26 joins in the tests and 100 in slow/, and the rules play 100 on generated nights.
+- A night's bundles, and its desk, warning, stamp and report, which are tried on a phone too. The page plays 26 joins in the tests and 100 in slow/, and the rules play 100 on generated nights.
 - That no click shorter than half a second on a stopped press brings the brush down, and that the half second after a start is timed as it should be.
 - That a muted page starts no sound, and its motor is silent. The tests hear the sounds as they're handed to the browser.
 - The formulas for the spring, the motor, a lopsided roll and a crease's strength. They're a toy's, and the proofs take them as given.

@@ -305,6 +305,7 @@ dialog.report > * { margin: 0 }
   .briefing button { order: -1 }
   .week { grid-template-columns: repeat(2, 1fr) }
   dialog.report { padding-inline: 12px }
+  .report table :is(th, td) { padding-inline: 4px }
   .desk { grid-template-columns: 1fr }
   .standing { order: -2; justify-content: space-between; gap: 0; font-size: min(1rem, 4.4cqw) }
   .standing > div { display: block }
