@@ -130,8 +130,8 @@ fn is_fair_from_now(take shift: Shift) -> Bool {
   true
 }
 
-// Holds when the flag is this far from the core, lets go as the first fair green comes on, and stops
-// when the join has held.
+// Holds when the flag is this far from the core, lets go as the first fair green comes on, and
+// stops when the join has held.
 pub fn join_at_flag(edit run: Run, stub: Int) {
   while run.shift.stage is :loading(_) { watch(edit run, 1) }
   some(:join_here(at_flag)) = run.flag() else panic("the flag isn't green")

@@ -49,7 +49,7 @@ fn draw_nameplate(pen: Pen, run: Run) {
   pen.fill_style = ink.print
   pen.fill_text(run.edition.title, 812, 464, 156)
 
-  if run.shift.night is some(_) {
+  if run.shift.night is not none {
     ink.label(pen, "ROLL {paper.current + 1}", at(812.0, 514.0), 22, ink.steel)
     return
   }
