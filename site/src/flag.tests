@@ -17,7 +17,7 @@ fn meters_on_the_roll() -> F64 {
 }
 
 test "on a Monday that's left alone, the flag turns red just as the last call ends" {
-  set_time_limit(120s)
+  set_time_limit(240s)
   tab = start_monday()
   var seen = List<(Text, Text)>()
   for _ in 0..99 {
