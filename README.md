@@ -9,6 +9,10 @@ It's written in Stet, whose pages are experimental. It has only been tried in Ch
     stet prove
     slow/hundred_joins.sh    # plays a night of 100 joins on the page, in about four minutes
 
+## Open question
+
+- What should become of a join whose spring is still swinging when you clock off? The ticket doesn't say. Since a join holds only once the spring has settled, it's taken to have neither held nor torn, and the report lists it as "Unsettled".
+
 ## How to play
 
 1. **Wait.** Whatever is left on the old roll is wasted. The strip along the top shows its core coming, and the green flag marks where you'd join if you held from now.
@@ -25,7 +29,7 @@ Creased layers have three quarters of their paper's strength. A lopsided roll tu
 
 Escape pauses, and so does leaving the window. If that broke into a hold, the press stays stopped until the button has been held for half a second, and then carries on with that hold. Letting go sooner changes nothing. Keys and fingers that overlap count as one hold. Any other pause ends at once, and the press of the button that ends it does nothing else. For the first half second after that, or after a shift starts, holding spins the roll as usual, but letting go brings the brush down only on the green.
 
-Below ten frames a second the press slows down, so that it never leaps ahead of you. The last roll needs no join, and goes by three times as fast. The browser keeps your best count for each edition that you've finished, and the page opens on the first that has none, or else on Sunday. The report leaves out a loss that's zero, or that would read as 0.0 m.
+Below ten frames a second the press slows down, so that it never leaps ahead of you. The last roll needs no join, and goes by three times as fast. The browser keeps your best count for each edition that you've finished, and the page opens on the first that has none, or else on Sunday. The report leaves out a loss that's zero, or that would read as 0.0 m, and writes its numbers without commas.
 
 ## The Night Run
 
@@ -41,7 +45,9 @@ A fresh roll is dealt again if the old roll's creases could cost it its first fa
 
 The desk shows the roll's number, the press's speed and the waste against the allowance, and warns while it's over. A join's stamp shows for two seconds from when it has held, with "+1 m" if it earned that. Those seconds stop for a pause, and don't go faster on the last roll.
 
-A night scores its good copies even if it ends in ribbons, but not if it's given up. It earns one star at 500, two at 1,200 and three at 2,000. Its bundles are carried off at every 600 copies.
+While the press is stopped, "Clock off" cuts the sheet at the brush and ends the night there. What's inside the press is cut into pages at once, and only a last part of a page is swept out as waste. Paper that's still on the running roll or the fresh one stays as remaining. The record is saved at once, and the report follows as it does for a delivered night. Its story names the running roll, and then what the night cost, if there's anything to list. A join that hasn't settled yet earns no meter and fetches no roll, but its stub and its pages are lost as any join's are. Monday to Saturday can't be clocked off.
+
+A night scores its good copies if it's clocked off, and even if it ends in ribbons, but not if it's given up. It earns one star at 500, two at 1,200 and three at 2,000. Its bundles are carried off at every 600 copies.
 
 ## The rules that it keeps
 
