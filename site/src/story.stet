@@ -14,7 +14,7 @@ pub fn headline(shift: Shift) -> Text {
 }
 
 pub fn lead(shift: Shift) -> Text {
-  copies = shift.paper.web.copies.with_noun("copy", "copies")
+  copies = words.counted(shift.paper.web.copies, "copy", "copies")
   saved = if shift.night is none { "Only {copies} got out." } else { "{copies} got out." }
   match shift.stage {
     :torn(join) => "{cause_of_tear(join)} {saved}"
@@ -52,9 +52,9 @@ fn list_losses(stubs: Int, joined: Int, smudged: Int) -> Text {
 
   // Less than this would read as 0.0 m.
   if stubs >= 100 { parts.push("{words.meters(stubs)} left on the cores") }
-  parts.push(joined.with_noun("joined page", "joined pages"))
+  parts.push(words.counted(joined, "joined page", "joined pages"))
   if smudged > 0 {
-    parts.push(smudged.with_noun("smudged page", "smudged pages"))
+    parts.push(words.counted(smudged, "smudged page", "smudged pages"))
   }
 
   last = parts.remove(parts.size - 1)

@@ -1,3 +1,4 @@
+import ./helpers { daring_night, join_at_flag, watch }
 import ./rules/edition { Edition }
 import ./rules/old_hand
 
@@ -28,10 +29,11 @@ test "a verdict goes by the match and by the stub" {
 }
 
 test list_losses {
-  12_399, 3, 1 => "12.3 m left on the cores, 3 joined pages and 1 smudged page"
-  100, 2, 0    => "0.1 m left on the cores and 2 joined pages"
-  99, 2, 5     => "2 joined pages and 5 smudged pages"
-  1, 1, 0      => "1 joined page"
+  12_399, 3, 1  => "12.3 m left on the cores, 3 joined pages and 1 smudged page"
+  100, 2, 0     => "0.1 m left on the cores and 2 joined pages"
+  99, 2, 5      => "2 joined pages and 5 smudged pages"
+  1, 1, 0       => "1 joined page"
+  0, 1000, 1200 => "1000 joined pages and 1200 smudged pages"
 }
 
 test "a tie isn't a new record" {
@@ -47,4 +49,12 @@ test "the story says which roll ran out" {
   }
 
   expect lead(shift).starts_with("Roll 2 ran out")
+}
+
+// Seven joins at the core and one farther out leave just this many when roll 9 runs out.
+test "the story writes its count as the desk does, without a comma" {
+  var run = daring_night(1, 7)
+  join_at_flag(edit run, 13_400)
+  while not run.shift.is_over() { watch(edit run, 1) }
+  expect lead(run.shift) == "Roll 9 ran out before a patch met the sheet. 1053 copies got out."
 }

@@ -16,6 +16,11 @@ pub fn tenths_as_meters(tenths: Int) -> Text { "{tenths / 10}.{tenths % 10} m" }
 
 expect meters(0) == "0.0 m" and meters(12_399) == "12.3 m"
 
+// `with_noun` would put a comma in a large count, where the desk and the headline have none.
+pub fn counted(count: Int, singular: Str, plural: Str) -> Text {
+  "{count} {if count == 1 { singular } else { plural }}"
+}
+
 pub fn speed(stride: Stride) -> Text { "{meters(stride * ticks_a_second)}/s" }
 
 expect speed(18) == "3.6 m/s" and speed(30) == "6.0 m/s"
