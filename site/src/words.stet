@@ -70,7 +70,7 @@ pub fn cue(shift: Shift) -> Text {
     :loading(_) => "The join held. Here comes the next roll."
     :last_roll if shift.night is not none => "Over the allowance. This is the last roll."
     :last_roll => "That was the last join. Let it run!"
-    :delivered => "The edition is out."
+    :delivered | :clocked_off(_) => "The edition is out."
     :torn(_) => "The sheet has torn!"
     :ran_out => "The old roll has run out!"
   }

@@ -165,3 +165,35 @@ test "however the button is worked, the shift ends and its pages can be counted 
   in_press = max(press_length - paper.tail_gap, 0)
   expect paper.web.pages.size == (paper.web.length - in_press) / page_length
 }
+
+test "wherever a night is clocked off, its copies can be counted by hand" (
+  seed: Int,
+  waits: List<u8>,
+  ticks: u16,
+) {
+  var shift = Edition.sunday.deal(seed)
+  for wait in waits {
+    if shift.is_held { shift.release() } else { shift.hold() }
+    for _ in 0..wait { _ = shift.tick() }
+  }
+
+  for _ in 0..ticks % 8000 {
+    old_hand.work(edit shift, 6000)
+    _ = shift.tick()
+  }
+
+  if shift.is_over() { return }
+  paper = copy shift.paper
+  var copies = 0
+  for page in 0..paper.web.length / 400 {
+    (from, to) = (page * 400, page * 400 + 400)
+    is_joined = paper.web.joins.any(join => from - 200 < join < to)
+    is_smudged = paper.web.smudges.any(smudge => smudge.from < to and from < smudge.to)
+    if not (is_joined or is_smudged) { copies += 1 }
+  }
+
+  shift.clock_off()
+  expect shift.score() == copies and copies >= paper.web.copies
+  expect shift.paper.remaining()
+    == paper.left + paper.rolls[paper.current + 1..].sum(roll => roll.length)
+}

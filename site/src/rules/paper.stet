@@ -16,7 +16,7 @@ pub type Paper {
   pub readonly web: Web = Web(),
   // The paper that was thrown out on the cores of old rolls.
   pub readonly stubs: Size = 0,
-  // How far the web's tail has gone past the brush, once a roll has run out.
+  // How far the web's tail has gone past the brush, once a roll has run out or the sheet is cut.
   pub readonly tail_gap: Size = 0,
   // When the press stops, whatever is inside it is swept out as waste.
   pub readonly is_swept: Bool = false,
@@ -97,6 +97,12 @@ pub fn Paper.supply(edit self, take roll: Roll) {
 pub fn Paper.smudge(edit self, length: Size) { @web.add_smudge(length) }
 
 pub fn Paper.sweep(edit self) { @is_swept = true }
+
+// Cuts the sheet at the brush, and takes all that's inside the press through the folder at once.
+pub fn Paper.cut_at_brush(edit self) {
+  @tail_gap = press_length
+  @web.cut_up_to(@web.length)
+}
 
 // None of the three amounts is ever made to balance by going below zero.
 pub proof fn amounts_are_real(paper: Paper) {

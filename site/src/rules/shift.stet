@@ -21,6 +21,8 @@ pub type Stage =
   | delivered
   | torn(join: Join)
   | ran_out
+  // The player has ended a night. A join that was still settling has neither held nor torn.
+  | clocked_off(unsettled: Join?)
 
 // What a tick can bring about, for the page to show or play.
 pub type Event = patch_passed | missed | stuck | held | ended
@@ -42,8 +44,10 @@ pub type Shift {
   // This is none in the six editions that have a fixed speed and supply.
   pub readonly night: Night? = none,
 }
-  // Each change of roll made one join, which has held, is still in doubt or has torn.
-  claim @paper.current == @joins.size + (if @stage is :settling(_, _) | :torn(_) { 1 } else { 0 })
+  // Each change of roll made one join, which has held, is still in doubt, has torn or was cut off.
+  claim @paper.current
+    == @joins.size
+      + (if @stage is :settling(_, _) | :torn(_) | :clocked_off(some(_)) { 1 } else { 0 })
   // No join has held through more tension than its paper can take.
   claim every join in @joins { join.peak <= join.strength }
   claim if @stage is :settling(join, _) { @tension() <= join.peak <= join.strength }
@@ -94,12 +98,12 @@ pub type Shift {
   claim if @night is some(night) {
     night.allowance == 20 + @joins.count(join => join.stub < 2000)
       and @stride * spinner.ticks_a_second == min(3600 + 200 * (@paper.rolls.size - 2), 6000)
-      and @paper.rolls.size == @joins.size + (if @stage is :last_roll | :delivered { 1 } else { 2 })
+      and @paper.rolls.size == @joins.size + (if @has_reached_last_roll() { 1 } else { 2 })
   }
   claim if @night is not none {
     every number in 0..@paper.rolls.size { is_night_roll(number, @paper.rolls[number]) }
   }
-  claim if @night is not none and @stage is :last_roll | :delivered { @is_over_allowance() }
+  claim if @night is not none and @has_reached_last_roll() { @is_over_allowance() }
   // Nothing brings back a shift that has ended.
   claim every pub method {
     if old @is_over() { identical(self, Shift { ..old self, is_held: @is_held }) }
@@ -122,7 +126,12 @@ pub fn Shift.is_over_allowance(self) -> Bool {
   @night is some(night) and night.is_over_allowance(@paper)
 }
 
-pub fn Shift.is_over(self) -> Bool { @stage is :delivered | :torn(_) | :ran_out }
+spec fn Shift.has_reached_last_roll(self) -> Bool {
+  @stage is :last_roll | :delivered
+    or (@stage is :clocked_off(none) and not @paper.has_fresh_roll())
+}
+
+pub fn Shift.is_over(self) -> Bool { @stage is :delivered | :torn(_) | :ran_out | :clocked_off(_) }
 
 pub fn Shift.is_wrecked(self) -> Bool { @stage is :torn(_) | :ran_out }
 
@@ -131,11 +140,7 @@ pub fn Shift.score(self) -> Int? {
   claim if result is some(score) { @is_over() and score * page_length == @paper.printed() }
   claim (result is none) == (not @is_over() or (@night is none and @stage is not :delivered))
 
-  if @stage is :delivered or (@is_wrecked() and @night is not none) {
-    @paper.web.copies
-  } else {
-    none
-  }
+  if @stage is :delivered or (@is_over() and @night is not none) { @paper.web.copies } else { none }
 }
 
 // Whether the running roll is known to be the last. A night can't tell until its join has held.
@@ -149,7 +154,7 @@ pub fn Shift.is_armed(self) -> Bool { @stage is :ready | :brushing(_) }
 pub fn Shift.tension(self) -> Int {
   match @stage {
     :settling(join, tick) => tension_of(@paper.running_roll(), @running_angle, join, tick)
-    :delivered | :torn(_) | :ran_out => 0
+    :delivered | :torn(_) | :ran_out | :clocked_off(_) => 0
     else => resting_tension + dancer.thump(@paper.running_roll().rise_at(@running_angle))
   }
 }
@@ -245,6 +250,16 @@ pub fn Shift.release_warily(edit self) {
   }
 
   if @is_safe_to_release() { @release() } else { @is_held = false }
+}
+
+pub fn Shift.can_clock_off(self) -> Bool { @night is not none and not @is_over() }
+
+// Ends a night where it stands, with the copies that were on their way.
+pub fn Shift.clock_off(edit self) {
+  if not @can_clock_off() { return }
+  @paper.cut_at_brush()
+  @paper.sweep()
+  @stage = :clocked_off(if @stage is :settling(join, _) { join } else { none })
 }
 
 pub fn Shift.tick(edit self) -> Event? {

@@ -320,3 +320,64 @@ test "the join from roll 8 to roll 9 takes 740 N on smooth paper" (seed: Int) {
   join_leaving(edit shift, shift.paper.running_roll().creases[0].to + 1000)
   expect shift.joins[7].strength == 740
 }
+
+fn run_until_left(edit shift: Shift, left: Int) {
+  while shift.paper.left > left { _ = shift.tick() }
+  expect shift.paper.left == left
+}
+
+// The score, and then the millimeters printed, wasted, remaining and supplied.
+fn clocked_off(take shift: Shift) -> (Int?, Int, Int, Int, Int) {
+  shift.clock_off()
+  expect shift.is_over() and not shift.is_wrecked()
+  paper = shift.paper
+  (shift.score(), paper.printed(), paper.wasted(), paper.remaining(), paper.supplied)
+}
+
+test "clocking off cuts what's in the press into pages, and wastes only a last part of one" {
+  var shift = Shift.of_night(1)
+  expect clocked_off(shift) == (16, 6400, 0, 93_600, 100_000)
+  run_until_left(edit shift, 23_800)
+  expect shift.paper.web.copies == 49
+  expect clocked_off(shift) == (65, 26_000, 200, 73_800, 100_000)
+}
+
+test "clocking off leaves both rolls as remaining, once a join has fetched another" {
+  var shift = Shift.of_night(1)
+  join_leaving(edit shift, 3100)
+  run_until_left(edit shift, 20_600)
+  expect shift.paper.web.copies == 173
+  expect clocked_off(shift) == (189, 75_600, 3800, 70_600, 150_000)
+}
+
+test "the last roll can be clocked off, even when only its tail is in the press" {
+  var shift = Shift.of_night(1)
+  join_leaving(edit shift, 27_400)
+  run_until_left(edit shift, 10_400)
+  expect clocked_off(shift) == (154, 61_600, 28_000, 10_400, 100_000)
+
+  while shift.paper.tail_gap < 3000 { _ = shift.tick() }
+  expect clocked_off(shift) == (180, 72_000, 28_000, 0, 100_000)
+}
+
+// The join starts 48,300 along the web, so it has half of itself on each of two pages.
+test "a join that's clocked off before it has settled doesn't hold, and its pages aren't copies" {
+  (ticks, wasted) = each((0, 1700 + 300), (6, 1700 + 400 + 8), (239, 1700 + 800 + 202))
+  var shift = Shift.of_night(1)
+  stick_leaving(edit shift, 1700)
+  run(edit shift, ticks)
+  shift.clock_off()
+  expect shift.stage is :clocked_off(some(Join { stub: 1700, .. })) and shift.joins.is_empty()
+  expect shift.paper.wasted() == wasted and standing(shift) == (100_000, 3600, 20)
+  expect shift.score() == (if ticks == 239 { 129 } else { 120 })
+}
+
+test "neither a weekday nor a night that has ended can be clocked off" {
+  var wreck = Shift.of_night(1)
+  run_to_end(edit wreck)
+  for before in [two_rolls(), wreck] {
+    var shift = copy before
+    shift.clock_off()
+    expect shift == before
+  }
+}
