@@ -19,7 +19,8 @@ pub fn lead(shift: Shift) -> Text {
   match shift.stage {
     :torn(join) => "{cause_of_tear(join)} {saved}"
     :ran_out => "Roll {shift.paper.current + 1} ran out before a patch met the sheet. {saved}"
-    else => "{cause_of_delivery(shift)} {losses(shift)}"
+    :clocked_off(_) => with_losses("You clocked off on roll {shift.paper.current + 1}.", shift)
+    else => with_losses(cause_of_delivery(shift), shift)
   }
 }
 
@@ -40,24 +41,27 @@ fn cause_of_tear(join: Join) -> Text {
   "The fresh roll was too {fault}, at {speed(join)}. {jerk}, and the {paper} gave way."
 }
 
-fn losses(shift: Shift) -> Text {
+fn with_losses(opening: Str, shift: Shift) -> Text {
   pages = shift.paper.web.pages
   (joined, smudged) = (pages.count(page => page == :joined), pages.count(page => page == :smudged))
-  "The night cost {list_losses(shift.paper.stubs, joined, smudged)}."
+  losses = list_losses(shift.paper.stubs, joined, smudged) else return opening
+  "{opening} The night cost {losses}."
 }
 
-// A join always spoils a page, so there's always something to list.
-fn list_losses(stubs: Int, joined: Int, smudged: Int) -> Text {
+fn list_losses(stubs: Int, joined: Int, smudged: Int) -> Text? {
   var parts = List<Text>()
 
   // Less than this would read as 0.0 m.
   if stubs >= 100 { parts.push("{words.meters(stubs)} left on the cores") }
-  parts.push(words.counted(joined, "joined page", "joined pages"))
+  if joined > 0 {
+    parts.push(words.counted(joined, "joined page", "joined pages"))
+  }
+
   if smudged > 0 {
     parts.push(words.counted(smudged, "smudged page", "smudged pages"))
   }
 
-  last = parts.remove(parts.size - 1)
+  last = try parts.pop()
   if parts.is_empty() { last } else { "{parts.join(", ")} and {last}" }
 }
 
@@ -68,11 +72,12 @@ pub fn against_record(copies: Int, best: Int) -> Text {
 
 fn speed(join: Join) -> Text { "{(F64(full_pace - join.slip) / 100.0).to_fixed(1)}%" }
 
-// The joins that held, and then the one that tore, if one did.
+// The joins that held, and then any that tore or hadn't settled.
 pub fn join_rows(shift: Shift) -> List<JoinRow> {
   var rows = List<JoinRow>()
   for join in shift.joins { rows.push(row(rows.size + 1, join, words.verdict(join))) }
   if shift.stage is :torn(join) { rows.push(row(rows.size + 1, join, "Torn")) }
+  if shift.stage is :clocked_off(some(join)) { rows.push(row(rows.size + 1, join, "Unsettled")) }
   rows
 }
 

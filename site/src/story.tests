@@ -34,6 +34,9 @@ test list_losses {
   99, 2, 5      => "2 joined pages and 5 smudged pages"
   1, 1, 0       => "1 joined page"
   0, 1000, 1200 => "1000 joined pages and 1200 smudged pages"
+  3100, 0, 0    => "3.1 m left on the cores"
+  0, 0, 2       => "2 smudged pages"
+  99, 0, 0      => none
 }
 
 test "a tie isn't a new record" {
@@ -57,4 +60,23 @@ test "the story writes its count as the desk does, without a comma" {
   join_at_flag(edit run, 13_400)
   while not run.shift.is_over() { watch(edit run, 1) }
   expect lead(run.shift) == "Roll 9 ran out before a patch met the sheet. 1053 copies got out."
+}
+
+test "a night that's clocked off with nothing lost has a story of one sentence" {
+  var shift = Edition.sunday.deal(1)
+  shift.clock_off()
+  expect (headline(shift), lead(shift))
+    == ("16 copies hit the street", "You clocked off on roll 1.")
+}
+
+test "a join that was clocked off as it settled comes last in the table, and isn't said to hold" {
+  var shift = daring_night(1, 1).shift
+  while shift.stage is not :settling(_, _) {
+    old_hand.work(edit shift, 6000)
+    _ = shift.tick()
+  }
+
+  shift.clock_off()
+  expect join_rows(shift).map(it => it.verdict) == ["Masterly", "Unsettled"]
+  expect lead(shift).starts_with("You clocked off on roll 3. The night cost ")
 }
