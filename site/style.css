@@ -105,8 +105,16 @@ canvas {
 .paused h2 { color: inherit; font-size: 2.25rem; text-shadow: 0 2px 8px black }
 .paused p { font-weight: 600; text-shadow: 0 1px 4px black }
 
-/* This keeps out of the middle, where a finger comes down to carry on. */
-.paused button { position: absolute; inset: 12px 12px auto auto; pointer-events: auto }
+/* These keep out of the middle, where a finger comes down to carry on. */
+.ways-out {
+  position: absolute;
+  inset: 12px 12px auto auto;
+  display: flex;
+  flex-wrap: wrap;
+  justify-content: end;
+  gap: 8px;
+  pointer-events: auto;
+}
 
 /* The menu */
 

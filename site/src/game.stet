@@ -33,6 +33,8 @@ pub live is_running = @phase == :playing and not @run.shift.is_over()
 // Whether the button is down, to take over a hold that a pause broke into.
 pub live is_taking_over = @phase == :paused and not @holders.is_empty()
 
+pub live can_clock_off = @phase == :paused and @run.shift.can_clock_off()
+
 fn new_seed() -> Int { Random.below(1_000_000_000) }
 
 fn demo_of(edition: Edition) -> Run { Run(edition, new_seed(), is_demo: true) }
@@ -117,6 +119,15 @@ pub fn pause() {
   @phase = :paused
   @holders = Set<Text>()
   sound.stop_motor()
+}
+
+// The night is entered at once, since the player may not stay for the report.
+pub fn clock_off() {
+  if not @can_clock_off { return }
+  @run.clock_off()
+  enter_result()
+  sound.play(:ended, @run.shift)
+  @phase = :playing
 }
 
 task pause_when_away {

@@ -106,6 +106,30 @@ test "a night that's given up at 1,500 copies leaves the record as it was" {
   expect record(tab) == "★★☆ best 1300"
 }
 
+test "at 1,290 copies, clocking off takes a record of 1,300, and giving up doesn't" {
+  set_time_limit(180s)
+  is_clocked_off = each(true, false)
+  tab = night_with_best_of_1300(10)
+  expect becomes_true(8s, () => copies(tab) >= 1287)
+  tab.set_frame_rate(50)
+  while copies(tab) < 1290 { wait(20ms) }
+  tab.click("Pause")
+  expect copies(tab) == 1290
+  if is_clocked_off {
+    tab.click("Clock off")
+    wait_for_report(tab)
+    expect tab.texts(css("dialog h2")) == ["1306 copies hit the street"]
+    expect tab.texts(css("dialog .stars")) == ["★★☆"]
+    expect tab.is_visible("A new record, up from 1300!")
+    expect tab.has_text(css(".lead"), "You clocked off on roll 11.")
+    tab.click("All editions")
+  } else {
+    tab.click("Give up this shift")
+  }
+
+  expect record(tab) == (if is_clocked_off { "★★☆ best 1306" } else { "★★☆ best 1300" })
+}
+
 // The right-hand bundles of the first row, the third and the fifth.
 fn has_bundles(tab: BrowserTab) -> List<Bool> {
   [581.0, 519.0, 457.0].map(y => color(tab, 1154.0, y) == ink.paper)

@@ -49,6 +49,11 @@ pub fn Run.release(edit self, is_wary: Bool = false) {
   @pin_flag()
 }
 
+pub fn Run.clock_off(edit self) {
+  @shift.clock_off()
+  @pin_flag()
+}
+
 pub fn Run.advance(edit self, seconds: F64) -> List<Event> {
   if @shift.is_over() { @seconds_since_end += seconds }
   @seconds_since_held += seconds

@@ -66,7 +66,10 @@ pub view Stage() {
             " Space or the picture to carry on."
           }
         </p>
-        <button on.click={game.show_menu(game.run.edition)}>"Give up this shift"</button>
+        <div class="ways-out">
+          if game.can_clock_off { <button on.click={game.clock_off()}>"Clock off"</button> }
+          <button on.click={game.show_menu(game.run.edition)}>"Give up this shift"</button>
+        </div>
       </div>
     }
   </div>

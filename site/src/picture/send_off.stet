@@ -9,7 +9,7 @@ import ../words
 const night_stamp_seconds = 2.0
 
 fn latest_join(run: Run) -> Join? {
-  if run.shift.stage is :settling(join, _) | :torn(join) { return join }
+  if run.shift.stage is :settling(join, _) | :torn(join) | :clocked_off(some(join)) { return join }
   run.shift.joins.last()
 }
 
