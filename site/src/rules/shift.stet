@@ -75,6 +75,8 @@ pub type Shift {
   // Until then there's always a roll to join, and running out means that the old one is bare.
   claim if @stage is :loading(_) | :ready | :brushing(_) | :ran_out { @paper.has_fresh_roll() }
   claim if @stage is :ran_out { @paper.left == 0 }
+  // Only a night is clocked off, and that leaves less than a page to be swept out.
+  claim if @stage is :clocked_off(_) { @night is not none and @paper.web.uncut() < page_length }
   // The paper that's inside the press turns to waste just when the shift ends.
   claim @paper.is_swept == @is_over()
   // The roll changes only when the brush is down and the patch is under it.
@@ -256,6 +258,23 @@ pub fn Shift.can_clock_off(self) -> Bool { @night is not none and not @is_over()
 
 // Ends a night where it stands, with the copies that were on their way.
 pub fn Shift.clock_off(edit self) {
+  spec is_allowed = old @night is not none and not old @is_over()
+  claim if is_allowed { @stage is :clocked_off(_) } else { identical(self, old self) }
+
+  // It never scores fewer copies than there were when the press stopped.
+  claim if is_allowed { @score() is some(score) and score >= old @paper.web.copies }
+
+  // Every whole page is cut, and just the paper that was on the rolls remains.
+  claim if is_allowed {
+    @paper.web.pages.size == old @paper.web.length / page_length
+      and @paper.remaining()
+        == old @paper.left + (old @paper.rolls)[old @paper.current + 1..].sum(roll => roll.length)
+  }
+
+  // It neither makes nor mends a join or a smudge, so a join that's in doubt doesn't hold.
+  claim @joins == old @joins and @night == old @night
+  claim @paper.web.joins == old @paper.web.joins and @paper.web.smudges == old @paper.web.smudges
+
   if not @can_clock_off() { return }
   @paper.cut_at_brush()
   @paper.sweep()
@@ -323,7 +342,7 @@ pub fn Shift.tick(edit self) -> Event? {
   }
 
   claim @joins.size == old @joins.size + (if result == :held { 1 } else { 0 })
-  claim if old @is_over() { identical(self, old self) }
+  claim if old @is_over() { identical(self, old self) } else { @stage is not :clocked_off(_) }
 
   if @is_over() { return none }
   if @stage is :settling(join, tick) { return @settle(join, tick) }
