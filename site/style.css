@@ -116,6 +116,10 @@ canvas {
   pointer-events: auto;
 }
 
+@media (max-width: 320px) {
+  .ways-out button { padding-inline: 8px }
+}
+
 /* The menu */
 
 .briefing {

@@ -172,7 +172,7 @@ test "both ways out of a night show whole on the narrowest phone, and can be tap
   expect tab.texts(css(".paused button")) == ["Clock off", "Give up this shift"]
   expect not tab.overflows_horizontally(css("html, .paused button"))
   (box, picture) = (tab.bounding_box(button), tab.bounding_box(css("canvas")))
-  expect box.x >= picture.x and box.x + box.width <= picture.x + picture.width
+  expect box.x >= picture.x + 12.0 and box.x + box.width <= picture.x + picture.width - 12.0
   expect tab.bounding_boxes(css(".paused :is(h2, button)")).count(it => it.overlaps(box)) == 1
 
   // The press would have moved on if the finger had reached the picture.
