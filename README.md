@@ -59,11 +59,12 @@ These are proved of all seven editions, for any rolls and any use of the button.
 - **Letting go on the green makes a join that holds,** at any change of roll, however little of the old roll is left, and whatever is done with the button afterward (rules/promise.stet).
 - **If the flag's forecast is green when a hold starts, a fair green comes before the old roll runs out,** and letting go as it comes on joins just where the forecast said (rules/flag.stet). The cue says "Hold now!" only on such a forecast. The rest of the flag's rules are only tested.
 - **A roll is fetched just when a night's join has held within the allowance, and a shift's speed and supply change at no other time.** That goes by the waste as it's rounded for the desk, after the join has earned its meter. Each fetch adds one roll and 0.2 m/s, up to 6.0 m/s. The allowance is 20 m, and 1 m for each join that has held with less than 2 m on the core. A night reaches its last roll only when it's over the allowance.
+- **Clocking off never scores fewer copies than there were when the press stopped.** Any night that hasn't ended can be clocked off, and no other shift can. It cuts every whole page that's in the press, sweeps out less than a page, and leaves just the paper on the rolls as remaining. It makes no join hold, and the press never clocks off by itself.
 - A shift scores just its good copies, and only once it has ended. A wreck scores only in a night.
 - A join whose speed is in the safe band for its paper never tears, and one whose jerk is more than the paper can take, however a lopsided roll's tug falls, never holds.
 - A join that's more than 2.5% too slow or too fast smudges the first whole page after it. Nothing else smudges the sheet but a brush that has stayed down for its whole time without meeting the patch.
 - The press draws paper at full speed for as long as the shift lasts and the running roll has any.
-- An edition is delivered only when all of its paper has been used, and every whole page has been cut. Short of that, a shift ends only by a join that's outside the safe band, or by a roll that's bare.
+- An edition is delivered only when all of its paper has been used, and every whole page has been cut. Short of that, a shift ends only by a join that's outside the safe band, by a roll that's bare, or by clocking off from a night.
 
 Three more are proved.
 
@@ -81,6 +82,7 @@ These are only tested.
 - When each cue shows, and that a hold at any moment of "Hold now!" delivers the edition, on generated deals.
 - That "Hold now!" shows for a full half second at every change of a night's rolls, and that the flag comes within 0.45 m of the core. Each fetched roll is checked for a fair green as it's dealt. That the check is enough, and that some deal always passes it, is tested on generated nights.
 - A night's bundles, and its desk, warning, stamp and report, which are tried on a phone too. The page plays 26 joins in the tests and 100 in slow/, and the rules play 100 on generated nights.
+- The "Clock off" button, and the story, table and record that follow it. It's tapped on a screen 280 pixels wide.
 - That no click shorter than half a second on a stopped press brings the brush down, and that the half second after a start is timed as it should be.
 - That a muted page starts no sound, and its motor is silent. The tests hear the sounds as they're handed to the browser.
 - The formulas for the spring, the motor, a lopsided roll and a crease's strength. They're a toy's, and the proofs take them as given.
