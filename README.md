@@ -54,31 +54,31 @@ A night scores its good copies if it's clocked off, and even if it ends in ribbo
 These are proved of all seven editions, for any rolls and any use of the button.
 
 - **Printed, wasted and remaining paper always add up to the whole length supplied so far,** and none of them is negative. Paper that's inside the press counts as remaining until it's cut into pages, or swept out as waste when the shift ends. The figures that are worked out for the page add up too, after they're rounded to tenths of a meter.
-- **A join holds only if the patch makes contact and the tension stays within that paper's strength.** The roll changes only while the brush is down and the patch is under it, and the brush comes down only when the button is let go. The brush never speeds the fresh roll or pulls the patch toward it. The join is judged by the patch's own speed and by the weaker of the two papers, creases included, at every step until the spring has settled, and ordinary running never overloads it after that.
+- **A join holds only if the patch makes contact and the tension stays within that paper's strength.** The roll changes only while the brush is down and the patch is under it, and the brush comes down only when the button is let go. The brush never speeds the fresh roll or pulls the patch toward it. The tension goes by the patch's own speed, and the strength is the weaker paper's, creases included. The two are compared until the spring has settled, and ordinary running never overloads the join after that.
 - **Pages containing a join never count as good copies,** even if they have just a millimeter of it. Nor do smudged pages, and every other page that reaches the folder does.
-- **Letting go on the green makes a join that holds,** at any change of roll, however little of the old roll is left, and whatever is done with the button afterward (rules/promise.stet).
-- **If the flag's forecast is green when a hold starts, a fair green comes before the old roll runs out,** and letting go as it comes on joins just where the forecast said (rules/flag.stet). The cue says "Hold now!" only on such a forecast. The rest of the flag's rules are only tested.
-- **A roll is fetched just when a night's join has held within the allowance, and a shift's speed and supply change at no other time.** That goes by the waste as it's rounded for the desk, after the join has earned its meter. Each fetch adds one roll and 0.2 m/s, up to 6.0 m/s. The allowance is 20 m, and 1 m for each join that has held with less than 2 m on the core. A night reaches its last roll only when it's over the allowance.
-- **Clocking off never scores fewer copies than there were when the press stopped.** Any night that hasn't ended can be clocked off, and no other shift can. It cuts every whole page that's in the press, sweeps out less than a page, and leaves just the paper on the rolls as remaining. It makes no join hold, and the press never clocks off by itself.
+- **Letting go on the green makes a join that holds,** at any change of roll, however little of the old roll is left, and whatever is done with the button afterward (rules/promise.stet). The one exception is a night that's clocked off before the join has settled.
+- **If you start holding while the flag is green, and keep holding, a fair green comes before the old roll runs out** (rules/flag.stet). The cue says "Hold now!" only when that's so. That the join is then made where the flag stands is only tested, as are the flag's other rules.
+- **A roll is fetched just when a night's join has held within the allowance, and a shift's speed and supply change at no other time.** The waste is the figure that the desk shows, and the allowance includes any meter that this join has earned. Each fetch adds one roll and 0.2 m/s, up to 6.0 m/s. The allowance is 20 m, and 1 m for each join that has held with less than 2 m on the core. A night reaches its last roll only when it's over the allowance.
+- **Clocking off never scores fewer copies than there were when the press stopped.** Any night that hasn't ended can be clocked off, and no other shift can. It cuts every whole page that's in the press, sweeps out less than a page, and leaves just the paper on the rolls as remaining. A join that's still settling doesn't count as held, and the press never clocks off by itself.
 - A shift scores just its good copies, and only once it has ended. A wreck scores only in a night.
-- A join whose speed is in the safe band for its paper never tears, and one whose jerk is more than the paper can take, however a lopsided roll's tug falls, never holds.
-- A join that's more than 2.5% too slow or too fast smudges the first whole page after it. Nothing else smudges the sheet but a brush that has stayed down for its whole time without meeting the patch.
+- A join whose speed is in the safe band for its paper never tears. One whose jerk is too much for the paper, even with a lopsided roll's tug in its favor, never holds.
+- A join that's more than 2.5% too slow or too fast smudges the first whole page after it. Nothing else smudges the sheet but a miss, in which the brush stays down for its whole time without meeting the patch.
 - The press draws paper at full speed for as long as the shift lasts and the running roll has any.
-- An edition is delivered only when all of its paper has been used, and every whole page has been cut. Short of that, a shift ends only by a join that's outside the safe band, by a roll that's bare, or by clocking off from a night.
+- An edition is delivered only when all of its paper has been used, and every whole page has been cut. Short of that, and unless it's given up, a shift ends only by a join that's outside the safe band, by a roll that's bare, or by clocking off from a night.
 
 Three more are proved.
 
 - Every deal from Monday to Saturday has the speed, the number of rolls, the paper and the bulge that the table of editions gives, and that table's kind of creases on each roll that has to be changed.
 - A night starts with two rolls at 3.6 m/s, and each of its rolls is 50 m, with the strength, the bulge and the kind of creases of its day.
-- The page never hands the press more than a tenth of a second at a time. This proof relies on Stet's model of a page, which is experimental.
+- However long a frame takes, it counts as no more than a tenth of a second of play. This proof relies on Stet's model of a page, which is experimental.
 
-The proofs stop at the rules' own figures, and say nothing about what's drawn. They also cover only calls that return: an index or a range that the compiler can't prove safe is checked at run time.
+The proofs stop at the rules' own figures. They say nothing about what's drawn or saved, or about how keys, fingers and pauses work the button. They also cover only calls that return: an index or a range that the compiler can't prove safe is checked at run time.
 
 These are only tested.
 
 - That the page shows the count of good copies, and not of every page: on the desk, in the report's headline, story and stars, in the record, in the bundles, and on the folder's counter and the bin's.
 - That the dial, the arc and the button show green when the rules do.
-- That the flag is drawn where it's forecast, and stays there, and that letting go later in a fair green joins within 0.3 m of it. That it's red only when no fair green would come, and gives the right reason.
+- That the flag marks the first fair green and stays there, and that letting go at any moment of that green joins within 0.3 m of it. That it's red only when no fair green would come, and gives the right reason.
 - When each cue shows, and that a hold at any moment of "Hold now!" delivers the edition, on generated deals.
 - That "Hold now!" shows for a full half second at every change of a night's rolls, and that the flag comes within 0.45 m of the core. Each fetched roll is checked for a fair green as it's dealt. That the check is enough, and that some deal always passes it, is tested on generated nights.
 - A night's bundles, and its desk, warning, stamp and report, which are tried on a phone too. The page plays 26 joins in the tests and 100 in slow/, and the rules play 100 on generated nights.
@@ -90,7 +90,7 @@ These are only tested.
 - Every edition can be finished, however its rolls are dealt. A simulated operator plays generated deals, and he also works the press behind the menu.
 - How many pages a rough join or a miss spoils, the stars and the records.
 - That the press moves just once in a frame, and not at all while it's paused, whether by Escape, by a hidden tab or by a window that loses the focus.
-- That a player who obeys the cues makes a join from any speed of the fresh roll, given enough of the old one.
+- That a player who obeys the cues makes a join from any speed of the fresh roll, given enough of the old one. Near the core, the advice after a miss can lose the shift (REVIEWS.md).
 - That the cue, the desk and the report fit screens from 280 to 1,920 pixels wide. On the narrowest, the report's table scrolls sideways.
 - The controls, the words that the page shows, and the picture's gauges and numbers. The tests read the gauges as pixels, and the numbers as they're handed to the canvas.
 
