@@ -28,3 +28,32 @@ In the rules, with 40 deals of each edition, a hold with the flag at 6 m and a r
 2. **Clocking off escapes a tear,** as README.md's open question says. A join at 62.7% ends in ribbons with 21 copies. Clocked off as it sticks, the same night has "33 copies hit the street", and the join reads "515 of 1000 N", "Unsettled".
 3. **Space on a focused "Clock off" starts the press again.** Enter clocks off. The panel does say that Space carries on, but a keyboard player who presses it on the button, and leaves, ends in ribbons.
 4. **A stopped night is lost without a question** on a reload, or on "Give up this shift", which is 8 pixels from "Clock off". A night that was paused at 72 copies and reloaded left no record.
+
+## 2027-01-09, a second look, at 0d4df0a
+
+One more bug was found, on a stopped night's panel. The code hasn't changed since the review above, so its bug still stands.
+
+### What was tried
+
+- The released site in Chromium, in real time, with the browser's own key, mouse and touch events. A Monday, and a night of 15 rolls whose copies, waste and allowance added up by hand. A key held through the end, a finger that slides off, and a phone turned during a hold.
+- Records, with a night in each of two tabs, and after going Back to a night while the record had changed. Saved text that was cut short, blocked storage, and a browser with no audio. No readable record was lost.
+- The stopped panel on 22 mixes of screen and font size, with a tap in the middle of each. Forced colors.
+- In the rules, the cues that the last review left: "Too fast!", "Too late to be sure" and "Hold again" under a red flag, on 20 to 100 deals of each edition. Obeying "Too fast!" at once never lost a join that a green flag promised.
+
+### Bug: with large text on a phone, tapping the middle of the picture to carry on gives up the night
+
+**Input.** Use a touch screen of 360 by 640, with the browser's font size at 24 pixels in place of 16. Start the Night Run, make a join and tap Pause. Tap the very middle of the picture, which is on the words "Press Space or the picture to carry on." In Chromium's protocol, the font size is set by `Page.setFontSizes`.
+
+**The right answer** is that the press carries on, as the panel says. It does so at the usual font size, and on a Monday at this one. style.css says that the buttons "keep out of the middle, where a finger comes down to carry on".
+
+**What the page did.** It went to the menu, and the night's 112 copies were gone, with no record. "Give up this shift" had dropped below "Clock off", where it covered most of "Press stopped" and ended a pixel above the tap.
+
+The same tap lost the night at 320 by 568 with a font of 24, and at 280 by 653 with a font of 20, where the button covers the middle outright. At the usual font size it did so at 240 by 430, the width of a 360-pixel phone zoomed to 150%, and at 653 by 200. Monday carried on in all of these.
+
+### For the owner to decide
+
+1. **A tap that just misses "Give up this shift" still gives up.** At 390 by 664 with the usual font, a fingertip on the picture 10 pixels below the button lost the night, and one 14 pixels below didn't. This adds to the fourth question above.
+2. **After a late start, the cue calls the last green "Nearly."** On Monday, hold 0.1 s after "Too late to be sure. Hold, and take any green." In three tries of four, every green came with "Nearly. A join would hold now, but it would smudge pages." The cue turned to "Let go while the pink patch is in the green arc." only after the last had gone, and the roll ran out. In the rules, with starts 0.1 to 0.5 s late, no green came with "Let go" on 248 of 400 Mondays. Should it say to let go when no better green will come?
+3. **"Too fast! To slow down, let go just after the patch passes." leaves about a quarter of a second on Saturday.** Letting go 0.1 s after the patch's beep slowed the roll, but 0.3 s after it tore the sheet, three times out of three. In the rules the limit is 0.22 to 0.28 s there, against 0.5 s on Monday. Nothing in the picture marks it.
+4. **A pause at "Hold now!" is hard to come back from.** Holding Space starts the press and spins nothing, as README.md says, while the cue still reads "Hold now!" The player has under half a second to let go and hold again.
+5. **Enter stops working the big button after a click on Pause,** because the button loses the focus. It didn't get it back after "Clock off" and "Run it again". Space always works.
