@@ -6,12 +6,9 @@ It's written in Stet, whose pages are experimental. It has only been tried in Ch
 
     stet run --watch    # serves it at http://127.0.0.1:8080, and needs Node 22.15 or later
     stet test           # the page tests need Chromium
+    stet test --scripts    # also tries the stopped press with large text, and needs Python 3
     stet prove
     slow/hundred_joins.sh    # plays a night of 100 joins on the page, in about four minutes
-
-## Open question
-
-- What should become of a join whose spring is still swinging when you clock off? The ticket doesn't say. Since a join holds only once the spring has settled, it's taken to have neither held nor torn, and the report lists it as "Unsettled".
 
 ## How to play
 
@@ -45,9 +42,9 @@ A fresh roll is dealt again if the old roll's creases could cost it its first fa
 
 The desk shows the roll's number, the press's speed and the waste against the allowance, and warns while it's over. A join's stamp shows for two seconds from when it has held, with "+1 m" if it earned that. Those seconds stop for a pause, and don't go faster on the last roll.
 
-While the press is stopped, "Clock off" cuts the sheet at the brush and ends the night there. What's inside the press is cut into pages at once, and only a last part of a page is swept out as waste. Paper that's still on the running roll or the fresh one stays as remaining. The record is saved at once, and the report follows as it does for a delivered night. Its story names the running roll, and then what the night cost, if there's anything to list. A join that hasn't settled yet earns no meter and fetches no roll, but its stub and its pages are lost as any join's are. Monday to Saturday can't be clocked off.
+While the press is stopped, the panel's only button is "Clock off". It cuts the sheet at the brush and ends the night there. What's inside the press is cut into pages at once, and only a last part of a page is swept out as waste. Paper that's still on the running roll or the fresh one stays as remaining. The record is saved at once, and the report follows as it does for a delivered night. Its story names the running roll, and then what the night cost, if there's anything to list. A join that hasn't settled yet is listed as "Unsettled", even if it was about to tear. It earns no meter and fetches no roll, but its stub and its pages are lost as any join's are. Monday to Saturday can't be clocked off, and have "Give up this shift" instead, which scores nothing.
 
-A night scores its good copies if it's clocked off, and even if it ends in ribbons, but not if it's given up. It earns one star at 500, two at 1,200 and three at 2,000. Its bundles are carried off at every 600 copies.
+A night scores its good copies if it's clocked off, and even if it ends in ribbons, but not if you leave the page. It earns one star at 500, two at 1,200 and three at 2,000. Its bundles are carried off at every 600 copies.
 
 ## The rules that it keeps
 
@@ -83,6 +80,7 @@ These are only tested.
 - That "Hold now!" shows for a full half second at every change of a night's rolls, and that the flag comes within 0.45 m of the core. Each fetched roll is checked for a fair green as it's dealt. That the check is enough, and that some deal always passes it, is tested on generated nights.
 - A night's bundles, and its desk, warning, stamp and report, which are tried on a phone too. The page plays 26 joins in the tests and 100 in slow/, and the rules play 100 on generated nights.
 - The "Clock off" button, and the story, table and record that follow it. It's tapped on a screen 280 pixels wide.
+- That a stopped press's words and button show whole and apart, on screens from 240 pixels wide and with fonts of 12 to 32 pixels. On five small screens, a fingertip carries on from the middle of the picture, and from 6 pixels below the button.
 - That no click shorter than half a second on a stopped press brings the brush down, and that the half second after a start is timed as it should be.
 - That a muted page starts no sound, and its motor is silent. The tests hear the sounds as they're handed to the browser.
 - The formulas for the spring, the motor, a lopsided roll and a crease's strength. They're a toy's, and the proofs take them as given.

@@ -90,11 +90,13 @@ canvas {
   pointer-events: none;
 }
 
+/* The button has a row of its own, and large text grows only as far as the picture has room. */
 .paused {
   position: absolute;
   inset: 0;
   display: grid;
-  place-content: center;
+  grid-template: 1fr auto auto 1fr / minmax(0, 1fr);
+  container-type: size;
   border-radius: 6px;
   background: rgb(8 12 22 / 0.55);
   text-align: center;
@@ -102,22 +104,18 @@ canvas {
   pointer-events: none;
 }
 
-.paused h2 { color: inherit; font-size: 2.25rem; text-shadow: 0 2px 8px black }
-.paused p { font-weight: 600; text-shadow: 0 1px 4px black }
+.paused h2 { color: inherit; font-size: min(2.25rem, 13cqmin); text-shadow: 0 2px 8px black }
+.paused p { padding-inline: 8px; font-size: min(1em, 8cqmin); font-weight: 600; text-shadow: 0 1px 4px black }
 
-/* These keep out of the middle, where a finger comes down to carry on. */
-.ways-out {
-  position: absolute;
-  inset: 12px 12px auto auto;
-  display: flex;
-  flex-wrap: wrap;
-  justify-content: end;
-  gap: 8px;
+/* It keeps out of the middle, where a finger comes down to carry on. */
+.paused button {
+  order: -1;
+  place-self: start end;
+  min-height: min(2.75rem, 22cqmin);
+  margin: min(12px, 6cqmin);
+  padding: 0 0.8em;
+  font-size: min(1em, 8cqmin);
   pointer-events: auto;
-}
-
-@media (max-width: 320px) {
-  .ways-out button { padding-inline: 8px }
 }
 
 /* The menu */

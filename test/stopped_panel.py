@@ -150,6 +150,11 @@ def just_below_button(phone):
     return box["x"] + box["width"] / 2, box["bottom"] + 6
 
 
+def just_inside_button(phone):
+    x, y = just_below_button(phone)
+    return x, y - 9
+
+
 def carries_on(phone, place):
     copies = phone.evaluate(COPIES)
     phone.tap(*place(phone))
@@ -161,10 +166,10 @@ def faults(phone, address):
     for day in ["Monday", "Sunday"]:
         for screen in TAPPED_SCREENS:
             phone.set_screen(*screen)
-            for place in [middle_of_picture, just_below_button]:
+            for place in [middle_of_picture, just_below_button, just_inside_button]:
                 stop_a_shift(phone, address, day)
-                if not carries_on(phone, place):
-                    yield f"{day} at {screen}: a tap at {place.__name__} ends the shift"
+                if carries_on(phone, place) == (place == just_inside_button):
+                    yield f"{day} at {screen}: a tap at {place.__name__} does the wrong thing"
 
         stop_a_shift(phone, address, day)
         for screen in TAPPED_SCREENS + MEASURED_SCREENS:

@@ -158,18 +158,19 @@ test "a Monday can only be given up" {
   expect tab.texts(css(".paused button")) == ["Give up this shift"]
 }
 
-test "both ways out of a night show whole on the narrowest phone, and can be tapped" {
+test "each way out of a shift shows whole on the narrowest phone, and can be tapped" {
   set_time_limit(120s)
-  (button, best) = each(("Clock off", "☆☆☆ best 25"), ("Give up this shift", "☆☆☆"))
+  (title, button, best) =
+    each(("Night Run", "Clock off", "☆☆☆ best 25"), ("Parish Gazette", "Give up this shift", "☆☆☆"))
   tab = open_blank_tab()
   tab.add_touch_screen()
   tab.visit("/")
   tab.set_frame_rate(10)
   tab.resize(280, 568)
-  _ = start_edition(tab, "Night Run")
+  _ = start_edition(tab, title)
   wait(1s)
   tab.tap("Pause")
-  expect tab.texts(css(".paused button")) == ["Clock off", "Give up this shift"]
+  expect tab.texts(css(".paused button")) == [button]
   expect not tab.overflows_horizontally(css("html, .paused button"))
   (box, picture) = (tab.bounding_box(button), tab.bounding_box(css("canvas")))
   expect box.x >= picture.x + 12.0 and box.x + box.width <= picture.x + picture.width - 12.0
@@ -182,5 +183,5 @@ test "both ways out of a night show whole on the narrowest phone, and can be tap
   tab.finger_up()
   expect not tab.is_visible("Press stopped")
   tab.reload()
-  expect record(tab) == best
+  expect tab.texts(css(".record")) == List<Text>.filled(6, "☆☆☆") + [best]
 }

@@ -97,16 +97,16 @@ test "a night that tears at about 1,400 copies earns two stars, and takes the re
   expect record(tab) == "★★☆ best {score}"
 }
 
-test "a night that's given up at 1,500 copies leaves the record as it was" {
+test "leaving the page at 1,500 copies leaves the night's record as it was" {
   set_time_limit(180s)
   tab = night_with_best_of_1300(12)
   expect becomes_true(5s, () => copies(tab) >= 1500)
   tab.click("Pause")
-  tab.click("Give up this shift")
+  tab.reload()
   expect record(tab) == "★★☆ best 1300"
 }
 
-test "at 1,290 copies, clocking off takes a record of 1,300, and giving up doesn't" {
+test "at 1,290 copies, clocking off takes a record of 1,300, and leaving the page doesn't" {
   set_time_limit(180s)
   is_clocked_off = each(true, false)
   tab = night_with_best_of_1300(10)
@@ -124,7 +124,7 @@ test "at 1,290 copies, clocking off takes a record of 1,300, and giving up doesn
     expect tab.has_text(css(".lead"), "You clocked off on roll 11.")
     tab.click("All editions")
   } else {
-    tab.click("Give up this shift")
+    tab.reload()
   }
 
   expect record(tab) == (if is_clocked_off { "★★☆ best 1306" } else { "★★☆ best 1300" })

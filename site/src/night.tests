@@ -77,13 +77,13 @@ test "a join that's made at once goes over the allowance, and the night is deliv
   expect records(tab)[6] == "☆☆☆ best {copies}"
 }
 
-test "a night that's given up scores nothing, even on its last roll" {
+test "leaving the page scores nothing, even on a night's last roll" {
   set_time_limit(120s)
   tab = start_edition(open_game(), "Night Run")
   join_at_once(tab)
   wait_for_cue(tab, "Over")
   tab.click("Pause")
-  tab.click("Give up this shift")
+  tab.reload()
   wait(5s)
   expect records(tab)[6] == "☆☆☆"
 }

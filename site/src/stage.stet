@@ -34,6 +34,9 @@ pub view Holdable(children: view(), ...div) {
     // Listening for moves makes the element follow a pointer that slides off it.
     on.pointermove={}
     on.pointerup={game.let_go("pointer {event.id}")}
+    // A phone moves a tap to the nearest thing that listens for clicks, which could end the shift.
+    on.click={}
+    role="presentation"
     on.pointercancel={game.pause()}
     on.contextmenu={if game.is_on_shift { event.prevent_default() }}
     class.holdable={game.is_on_shift}
@@ -66,10 +69,11 @@ pub view Stage() {
             " Space or the picture to carry on."
           }
         </p>
-        <div class="ways-out">
-          if game.can_clock_off { <button on.click={game.clock_off()}>"Clock off"</button> }
+        if game.can_clock_off {
+          <button on.click={game.clock_off()}>"Clock off"</button>
+        } else {
           <button on.click={game.show_menu(game.run.edition)}>"Give up this shift"</button>
-        </div>
+        }
       </div>
     }
   </div>
