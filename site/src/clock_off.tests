@@ -1,7 +1,8 @@
 // Clocking off from a night, as it's done on the page.
 import test_tabs { BrowserTab, css, open_blank_tab, wait }
 import ./helpers {
-  Reader, account, cue, lettered_at, open_game, start_edition, start_monday, wait_for_report,
+  Reader, account, cue, lettered_at, open_game, start_edition, start_monday, wait_exactly,
+  wait_for_report,
 }
 import ./picture/ink { Lettering }
 
@@ -21,14 +22,6 @@ fn front_page(tab: BrowserTab) -> List<Text> { tab.texts(css("dialog :is(h2, .le
 fn verdicts(tab: BrowserTab) -> List<Text> { tab.texts(css("dialog tbody td:last-child")) }
 
 fn record(tab: BrowserTab) -> Text { tab.texts(css(".record"))[6] }
-
-// A frame at 200 a second is one tick, so this stops on the very tick.
-fn wait_exactly(tab: BrowserTab, ms: Int) {
-  wait(100ms * (ms / 100))
-  tab.set_frame_rate(200)
-  wait(5ms * (ms % 100 / 5))
-  tab.set_frame_rate(10)
-}
 
 // Every night is dealt alike in a test, and has its patch at the brush after this long a hold.
 fn join_after(tab: BrowserTab, ms: Int) {

@@ -1,6 +1,10 @@
-// advice.tests checks the flag's forecast. These read back the flag that the page draws.
+// advice.tests checks the flag's forecast. These read back the flag that the page draws, and the
+// cue that goes with it.
 import test_tabs { css, wait }
-import ./helpers { Reader, cue, lettered_at, start_monday }
+import ./helpers {
+  Reader, cue, lettered_at, open_game, start_edition, start_monday, wait_exactly, wait_for_cue,
+  wait_for_green,
+}
 import ./picture/ink { Lettering }
 
 with test_tabs, Lettering = Reader {}
@@ -60,4 +64,21 @@ test "on a Monday that's held throughout, the flag moves on after each green, un
 
   expect moves >= 2 and was_lit and tab.count(css(".big-button.lit")) == 0
   expect flag().0 == "TOO FAST" and meters_on_the_roll() > 6.0
+}
+
+test "after a miss near the core, the cue calls the last chance though the roll is fast" {
+  set_time_limit(120s)
+  tab = start_edition(open_game(), "Parish Gazette")
+  wait(2600ms)
+  tab.key_down("space")
+  wait(6s)
+  tab.key_up("space")
+  wait_exactly(tab, 440)
+  expect flag().0 == "JOIN HERE" and lettered_at(368.0, 166.0) == "112%"
+  expect cue(tab) == "Hold now!"
+
+  tab.key_down("space")
+  wait_for_green(tab)
+  tab.key_up("space")
+  wait_for_cue(tab, "The join held.")
 }

@@ -34,6 +34,14 @@ pub fn start_edition(tab: BrowserTab, title: Str) -> BrowserTab {
   tab
 }
 
+// A frame at 200 a second is one tick, so this stops on the very tick.
+pub fn wait_exactly(tab: BrowserTab, ms: Int) {
+  wait(100ms * (ms / 100))
+  tab.set_frame_rate(200)
+  wait(5ms * (ms % 100 / 5))
+  tab.set_frame_rate(10)
+}
+
 pub fn cue(tab: BrowserTab) -> Text { tab.texts(css(".cue")).join("") }
 
 pub fn wait_for_cue(tab: BrowserTab, start: Str) {
