@@ -245,6 +245,51 @@ test "that's so when starting works again just after it has stopped working" {
   expect_last_call_while_coasting(:friday, -82_387_024_704)
 }
 
+// Leaves the button up and the fresh roll coasting, from any speed and at any point on the old
+// roll.
+fn coasting(edition: Edition, seed: Int, is_miss: Bool) -> Shift {
+  var rng = random.new(seed)
+  loop {
+    var shift = edition.deal(seed)
+    ticks = rng.below(shift.paper.left / shift.stride)
+    held = rng.below(ticks + 1)
+    pass(edit shift, ticks - held)
+    shift.hold()
+    pass(edit shift, held)
+    if is_miss { shift.release() } else { shift.release_warily() }
+    while shift.stage is :brushing(_) { _ = shift.tick() }
+    if shift.stage is :ready { return shift }
+  }
+}
+
+// The shift at every tenth of a second until the old roll runs out, if it's left alone.
+fn moments(take shift: Shift) -> List<Shift> {
+  var found = List<Shift>()
+  while not shift.is_over() {
+    found.push(shift)
+    pass(edit shift, 20)
+  }
+
+  found
+}
+
+test "at any speed, and after a miss too, the cue calls the last half second in which a hold works" (
+  edition: Edition,
+  seed: Int,
+  is_miss: Bool,
+) {
+  set_time_limit(120s)
+  shifts = moments(coasting(edition, seed, is_miss))
+  works = shifts.map(shift => not fair_greens(shift).is_empty())
+  for now, shift in shifts {
+    said = cue(shift)
+    expect (said == "Hold now!") == (works[now] and works.get(now + 5) != true)
+    if flag.foresee(shift) == :too_late {
+      expect said == "Too late to be sure. Hold, and take any green."
+    }
+  }
+}
+
 // Stops at the first tick at which the flag is no farther than this from the core.
 fn wait_for_flag(edit shift: Shift, stub: Int) {
   while shift.stage is :loading(_) { _ = shift.tick() }

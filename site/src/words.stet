@@ -63,6 +63,16 @@ pub table briefing(edition: Edition) -> Str {
 
 // What the player should do now, or what has just happened.
 pub fn cue(shift: Shift) -> Text {
+  spec is_waiting = shift.stage is :ready and not shift.is_held
+
+  // The last moment at which the flag is green never goes by without a call to hold.
+  claim if is_waiting {
+    (result == "Hold now!") == (is_flag_green(shift) and not is_flag_green(left_alone(shift, 100)))
+  }
+  claim if is_waiting and flag.foresee(shift) == :too_late {
+    result == "Too late to be sure. Hold, and take any green."
+  }
+
   match shift.stage {
     :ready => if shift.is_held { cue_while_held(shift) } else { cue_while_waiting(shift) }
     :brushing(_) => "The brush is down…"
@@ -74,6 +84,12 @@ pub fn cue(shift: Shift) -> Text {
     :torn(_) => "The sheet has torn!"
     :ran_out => "The old roll has run out!"
   }
+}
+
+spec fn is_flag_green(shift: Shift) -> Bool { flag.foresee(shift) is some(:join_here(_)) }
+
+spec fn left_alone(shift: Shift, ticks: Int) -> Shift {
+  if ticks > 0 { flag.a_tick_later(left_alone(shift, ticks - 1)) } else { shift }
 }
 
 fn cue_while_waiting(shift: Shift) -> Str {
@@ -101,7 +117,13 @@ fn cue_while_waiting(shift: Shift) -> Str {
 
 // Whether it will be too late to start in half a second.
 fn is_last_call(take shift: Shift) -> Bool {
-  for _ in 0..last_call_ticks { _ = shift.tick() }
+  spec start = shift
+  for tick in 0..last_call_ticks {
+    invariant identical(shift, left_alone(start, tick))
+
+    shift = flag.a_tick_later(shift)
+  }
+
   flag.foresee(shift) is not some(:join_here(_))
 }
 

@@ -76,8 +76,8 @@ spec fn held_for(shift: Shift, ticks: Int) -> Shift {
   held
 }
 
-// The forecast and its claim share this, so that the prover can see that they keep in step.
-fn a_tick_later(take shift: Shift) -> Shift {
+// A forecast and its claim share this, so that the prover can see that they keep in step.
+pub fn a_tick_later(take shift: Shift) -> Shift {
   _ = shift.tick()
   shift
 }
