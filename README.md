@@ -20,7 +20,7 @@ Let go with the patch in the green arc, which is when the button lights, and the
 
 A green is *fair* if the button is lit for at least a quarter of a second on end, with the patch at 97.5% or faster. The flag reads JOIN HERE, and marks to within 0.3 m where the join would be made if you held from now on and let go on the first fair green. It stays there during that green, and if you pass the green up, it moves to the next fair one. If none would come, it's red: TOO LATE, at the core, if the old roll would run out first, and TOO FAST, at the brush, if the fresh roll would pass the safe speed first. It never moves while the brush is down. But a brush that's going to miss moves it as it comes down, since the roll gains no speed under the brush.
 
-Before you hold, the cue says to wait while the flag is more than 6 m from the core, and then invites you to hold. "Hold now!" shows for the last half second in which starting still works, wherever the flag is. After that it's too late to be sure, though a green that isn't fair may still come.
+Before you hold, the cue says to wait while the flag is more than 6 m from the core, and then invites you to hold. "Hold now!" shows for the last half second in which starting still works, wherever the flag is, at any speed and after a miss too. Under TOO LATE it's too late to be sure, though a green that isn't fair may still come.
 
 Creased layers have three quarters of their paper's strength. A lopsided roll tugs at the sheet once a turn, and its patch may be faster or slower than the needle suggests. The flag allows for both.
 
@@ -88,7 +88,7 @@ These are only tested.
 - Every edition can be finished, however its rolls are dealt. A simulated operator plays generated deals, and he also works the press behind the menu.
 - How many pages a rough join or a miss spoils, the stars and the records.
 - That the press moves just once in a frame, and not at all while it's paused, whether by Escape, by a hidden tab or by a window that loses the focus.
-- That a player who obeys the cues makes a join from any speed of the fresh roll, given enough of the old one. Near the core, the advice after a miss can lose the shift (REVIEWS.md).
+- That a player who obeys the cues makes a join from any speed of the fresh roll, given enough of the old one.
 - That the cue, the desk and the report fit screens from 280 to 1,920 pixels wide. On the narrowest, the report's table scrolls sideways.
 - The controls, the words that the page shows, and the picture's gauges and numbers. The tests read the gauges as pixels, and the numbers as they're handed to the canvas.
 

@@ -8,6 +8,7 @@ import ./rules/spinner { Stride, full_pace, ticks_a_second }
 // The cue says to wait until the flag is no farther than this from the core.
 const comfortable_margin = 6000
 const last_call_ticks = ticks_a_second / 2
+const too_late_cue = "Too late to be sure. Hold, and take any green."
 
 // Rounds down to a tenth of a meter.
 pub fn meters(millimeters: Int) -> Text { tenths_as_meters(millimeters / 100) }
@@ -96,6 +97,11 @@ fn cue_while_waiting(shift: Shift) -> Str {
   // flag.stet and promise.stet go on from here to a fair green, and to a join that holds.
   claim if result == "Hold now!" { flag.foresee(shift) is some(:join_here(_)) }
 
+  // These come before any advice that takes time, since there may be none to spare.
+  forecast = flag.foresee(shift)
+  if forecast == :too_late { return too_late_cue }
+  if forecast is some(:join_here(_)) and is_last_call(shift) { return "Hold now!" }
+
   // The motor only gains, so holding any sooner would soon take the roll past the green again.
   if patch_pace(shift) > full_pace {
     if shift.has_missed { return "Missed. Let the roll slow to 100%, then hold again." }
@@ -106,11 +112,7 @@ fn cue_while_waiting(shift: Shift) -> Str {
     return "The brush missed the patch. Hold again."
   }
 
-  some(:join_here(stub)) =
-    flag.foresee(shift) else return "Too late to be sure. Hold, and take any green."
-
-  // This comes first because a coasting roll's flag can jump a whole turn toward the core.
-  if is_last_call(shift) { return "Hold now!" }
+  some(:join_here(stub)) = forecast else return too_late_cue
   if stub > comfortable_margin { return "Wait. What's left on the old roll will be wasted." }
   "Hold to spin up the fresh roll, or wait if you dare."
 }
