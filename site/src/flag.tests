@@ -1,9 +1,9 @@
 // advice.tests checks the flag's forecast. These read back the flag that the page draws, and the
 // cue that goes with it.
-import test_tabs { css, wait }
+import test_tabs { becomes_true, css, wait }
 import ./helpers {
-  Reader, cue, lettered_at, open_game, start_edition, start_monday, wait_exactly, wait_for_cue,
-  wait_for_green,
+  Reader, account, cue, join_at_once, lettered_at, open_game, standing, start_edition, start_monday,
+  wait_exactly, wait_for_cue, wait_for_green,
 }
 import ./picture/ink { Lettering }
 
@@ -19,6 +19,9 @@ fn flag() -> (Text, F64) {
 fn meters_on_the_roll() -> F64 {
   lettered_at(30.0, 25.0).cut(' ').0.to_float() else panic("the strip has no length")
 }
+
+// At 3.6 m/s the strip shows 28.8 m in 620 pixels, and the brush is at 650.
+fn flag_from_core() -> F64 { meters_on_the_roll() - (650.0 - flag().1) * 28.8 / 620.0 }
 
 test "on a Monday that's left alone, the flag turns red just as the last call ends" {
   set_time_limit(240s)
@@ -40,8 +43,7 @@ test "on a Monday that's left alone, the flag turns red just as the last call en
   expect cue(tab) == "The old roll has run out!"
 }
 
-// The strip shows 28.8 m in 620 pixels, and the brush is at 650. The fresh roll is 4 m round, and
-// turns in less paper than that as it outruns the press.
+// The fresh roll is 4 m round, and turns in less paper than that as it outruns the press.
 test "on a Monday that's held throughout, the flag moves on after each green, until it's too fast" {
   set_time_limit(120s)
   tab = start_monday()
@@ -50,7 +52,7 @@ test "on a Monday that's held throughout, the flag moves on after each green, un
   var moves = 0, was_lit = false, from_core: F64? = none
   while flag().0 == "JOIN HERE" {
     is_lit = tab.count(css(".big-button.lit")) == 1
-    now_from_core = meters_on_the_roll() - (650.0 - flag().1) * 28.8 / 620.0
+    now_from_core = flag_from_core()
     if from_core is some(before) and was_lit and not is_lit {
       expect 3.3 < before - now_from_core < 4.2
       moves += 1
@@ -81,4 +83,21 @@ test "after a miss near the core, the cue calls the last chance though the roll 
   wait_for_green(tab)
   tab.key_up("space")
   wait_for_cue(tab, "The join held.")
+}
+
+test "after a stray tap early in a night, the cue says to wait, and the next roll is fetched" {
+  set_time_limit(120s)
+  tab = start_edition(open_game(), "Night Run")
+  wait(1s)
+  tab.key_down("space")
+  wait(100ms)
+  tab.key_up("space")
+  wait(500ms)
+  expect cue(tab) == "Missed. Wait. What's left on the old roll will be wasted."
+  expect becomes_true(15s, () => not cue(tab).contains("Wait."))
+  expect cue(tab).starts_with("Hold") and 5.5 < flag_from_core() <= 6.0
+
+  join_at_once(tab)
+  wait_for_cue(tab, "The join held.")
+  expect standing(tab)[4] == "Waste" and account(tab, ".desk")[3] == "150.0 m"
 }
