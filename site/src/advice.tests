@@ -290,6 +290,38 @@ test "at any speed, and after a miss too, the cue calls the last half second in 
   }
 }
 
+// What a hold from now would leave on the core, if it has a fair green to join on.
+fn stub_if_held(take shift: Shift) -> Int? {
+  if fair_greens(shift).is_empty() { return none }
+  join_on_first_fair_green(edit shift)
+  shift.joins[0].stub
+}
+
+test "until the last call, the cue says to wait just while a hold would waste more than 6 m" (
+  edition: Edition,
+  seed: Int,
+  is_miss: Bool,
+) {
+  set_time_limit(120s)
+  for shift in moments(coasting(edition, seed, is_miss)) {
+    said = cue(shift)
+    if said == "Hold now!" or flag.foresee(shift) == :too_late { continue }
+
+    stub = stub_if_held(shift)
+    is_early = stub is some(length) and length > 6000
+    is_fast = shift.spinner.patch_pace(shift.paper.rolls[1]) > 10_000
+    expect said == match (is_early, is_fast, is_miss and shift.spinner.pace > 0) {
+      (true, _, true) => "Missed. Wait. What's left on the old roll will be wasted."
+      (true, _, false) => "Wait. What's left on the old roll will be wasted."
+      (_, true, true) => "Missed. Let the roll slow to 100%, then hold again."
+      (_, true, false) => "Let the roll slow to 100%, then hold again."
+      (_, _, true) => "The brush missed the patch. Hold again."
+      _ if stub is none => "Too late to be sure. Hold, and take any green."
+      _ => "Hold to spin up the fresh roll, or wait if you dare."
+    }
+  }
+}
+
 // Stops at the first tick at which the flag is no farther than this from the core.
 fn wait_for_flag(edit shift: Shift, stub: Int) {
   while shift.stage is :loading(_) { _ = shift.tick() }

@@ -74,6 +74,12 @@ pub fn cue(shift: Shift) -> Text {
     result == "Too late to be sure. Hold, and take any green."
   }
 
+  // Short of that call, it never asks for a hold that would leave more than 6 m on the core.
+  claim if is_waiting and result != "Hold now!" {
+    result.ends_with("Wait. What's left on the old roll will be wasted.")
+      == (flag.foresee(shift) is some(:join_here(stub)) and stub > 6000)
+  }
+
   match shift.stage {
     :ready => if shift.is_held { cue_while_held(shift) } else { cue_while_waiting(shift) }
     :brushing(_) => "The brush is down…"
