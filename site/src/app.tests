@@ -40,7 +40,7 @@ test "a stray tap misses the patch, and the shift goes on" {
   wait(200ms)
   tab.key_up("space")
   wait(500ms)
-  expect cue(tab) == "The brush missed the patch. Hold again."
+  expect cue(tab) == "Missed. Wait. What's left on the old roll will be wasted."
   make_join(tab)
 }
 

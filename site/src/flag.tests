@@ -20,9 +20,6 @@ fn meters_on_the_roll() -> F64 {
   lettered_at(30.0, 25.0).cut(' ').0.to_float() else panic("the strip has no length")
 }
 
-// At 3.6 m/s the strip shows 28.8 m in 620 pixels, and the brush is at 650.
-fn flag_from_core() -> F64 { meters_on_the_roll() - (650.0 - flag().1) * 28.8 / 620.0 }
-
 test "on a Monday that's left alone, the flag turns red just as the last call ends" {
   set_time_limit(240s)
   tab = start_monday()
@@ -43,7 +40,8 @@ test "on a Monday that's left alone, the flag turns red just as the last call en
   expect cue(tab) == "The old roll has run out!"
 }
 
-// The fresh roll is 4 m round, and turns in less paper than that as it outruns the press.
+// The strip shows 28.8 m in 620 pixels, and the brush is at 650. The fresh roll is 4 m round, and
+// turns in less paper than that as it outruns the press.
 test "on a Monday that's held throughout, the flag moves on after each green, until it's too fast" {
   set_time_limit(120s)
   tab = start_monday()
@@ -52,7 +50,7 @@ test "on a Monday that's held throughout, the flag moves on after each green, un
   var moves = 0, was_lit = false, from_core: F64? = none
   while flag().0 == "JOIN HERE" {
     is_lit = tab.count(css(".big-button.lit")) == 1
-    now_from_core = flag_from_core()
+    now_from_core = meters_on_the_roll() - (650.0 - flag().1) * 28.8 / 620.0
     if from_core is some(before) and was_lit and not is_lit {
       expect 3.3 < before - now_from_core < 4.2
       moves += 1
@@ -95,9 +93,11 @@ test "after a stray tap early in a night, the cue says to wait, and the next rol
   wait(500ms)
   expect cue(tab) == "Missed. Wait. What's left on the old roll will be wasted."
   expect becomes_true(15s, () => not cue(tab).contains("Wait."))
-  expect cue(tab).starts_with("Hold") and 5.5 < flag_from_core() <= 6.0
+  expect cue(tab).starts_with("Hold")
 
   join_at_once(tab)
   wait_for_cue(tab, "The join held.")
+  stamp = Lettering.write.calls.last_where(call => call.args.text.ends_with("left on the core"))
+  expect stamp?.args.text == "5.7 m left on the core"
   expect standing(tab)[4] == "Waste" and account(tab, ".desk")[3] == "150.0 m"
 }

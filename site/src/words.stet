@@ -70,6 +70,7 @@ pub fn cue(shift: Shift) -> Text {
   claim if is_waiting {
     (result == "Hold now!") == (is_flag_green(shift) and not is_flag_green(left_alone(shift, 100)))
   }
+
   claim if is_waiting and flag.foresee(shift) == :too_late {
     result == "Too late to be sure. Hold, and take any green."
   }
@@ -108,18 +109,23 @@ fn cue_while_waiting(shift: Shift) -> Str {
   if forecast == :too_late { return too_late_cue }
   if forecast is some(:join_here(_)) and is_last_call(shift) { return "Hold now!" }
 
+  is_turning_from_miss = shift.has_missed and shift.spinner.pace > 0
+  if forecast is some(:join_here(stub)) and stub > comfortable_margin {
+    if is_turning_from_miss {
+      return "Missed. Wait. What's left on the old roll will be wasted."
+    }
+
+    return "Wait. What's left on the old roll will be wasted."
+  }
+
   // The motor only gains, so holding any sooner would soon take the roll past the green again.
   if patch_pace(shift) > full_pace {
-    if shift.has_missed { return "Missed. Let the roll slow to 100%, then hold again." }
+    if is_turning_from_miss { return "Missed. Let the roll slow to 100%, then hold again." }
     return "Let the roll slow to 100%, then hold again."
   }
 
-  if shift.has_missed and shift.spinner.pace > 0 {
-    return "The brush missed the patch. Hold again."
-  }
-
-  some(:join_here(stub)) = forecast else return too_late_cue
-  if stub > comfortable_margin { return "Wait. What's left on the old roll will be wasted." }
+  if is_turning_from_miss { return "The brush missed the patch. Hold again." }
+  if forecast is not some(:join_here(_)) { return too_late_cue }
   "Hold to spin up the fresh roll, or wait if you dare."
 }
 

@@ -66,6 +66,9 @@ test "after a miss that was made to slow the roll, the cue doesn't say to speed 
   expect cue(shift) == "Missed. Let the roll slow to 100%, then hold again."
 
   while shift.spinner.pace > full_pace { _ = shift.tick() }
+  expect cue(shift) == "Missed. Wait. What's left on the old roll will be wasted."
+
+  while cue(shift).starts_with("Missed. Wait.") { _ = shift.tick() }
   expect cue(shift) == "The brush missed the patch. Hold again."
 }
 
