@@ -101,3 +101,26 @@ test "after a stray tap early in a night, the cue says to wait, and the next rol
   expect stamp?.args.text == "5.7 m left on the core"
   expect standing(tab)[4] == "Waste" and account(tab, ".desk")[3] == "150.0 m"
 }
+
+test "after a late start, the cue says to take the only green, and the join holds" {
+  set_time_limit(120s)
+  tab = start_edition(open_game(), "Parish Gazette")
+  wait_for_cue(tab, "Too late to be sure.")
+  wait(300ms)
+  tab.key_down("space")
+  wait_for_green(tab)
+  expect flag().0 == "TOO LATE"
+  expect cue(tab) == "Running slow. Let go on the green, though it will smudge."
+  tab.key_up("space")
+  wait_for_cue(tab, "The join held.")
+}
+
+test "a slow roll is still only nearly there while the flag is green" {
+  set_time_limit(120s)
+  tab = start_edition(open_game(), "Parish Gazette")
+  wait(2600ms)
+  tab.key_down("space")
+  wait(3200ms)
+  expect flag().0 == "JOIN HERE"
+  expect cue(tab) == "Nearly. A join would hold now, but it would smudge pages."
+}
