@@ -322,6 +322,26 @@ test "until the last call, the cue says to wait just while a hold would waste mo
   }
 }
 
+test "however late a hold starts, a slow green is passed up just when a fair one is coming" (
+  edition: Edition,
+  seed: Int,
+) {
+  set_time_limit(120s)
+  var shift = edition.deal(seed), rng = random.new(seed)
+  pass(edit shift, shift.paper.left / shift.stride - rng.between(500, 1100))
+  shift.hold()
+  for held in moments(shift) {
+    if held.signal() != :matched { continue }
+    if held.spinner.patch_pace(held.paper.rolls[1]) >= 9750 {
+      expect cue(held).contains("Let go")
+    } else if fair_greens(held).is_empty() {
+      expect cue(held) == "Running slow. Let go on the green, though it will smudge."
+    } else {
+      expect cue(held) == "Nearly. A join would hold now, but it would smudge pages."
+    }
+  }
+}
+
 // Stops at the first tick at which the flag is no farther than this from the core.
 fn wait_for_flag(edit shift: Shift, stub: Int) {
   while shift.stage is :loading(_) { _ = shift.tick() }

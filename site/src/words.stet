@@ -81,6 +81,11 @@ pub fn cue(shift: Shift) -> Text {
       == (flag.foresee(shift) is some(:join_here(stub)) and stub > 6000)
   }
 
+  // When the button is lit, it says to let go, unless the flag has a fair green to wait for.
+  claim if shift.is_held and shift.is_safe_to_release() {
+    result.contains("Let go") or is_flag_green(shift)
+  }
+
   match shift.stage {
     :ready => if shift.is_held { cue_while_held(shift) } else { cue_while_waiting(shift) }
     :brushing(_) => "The brush is down…"
