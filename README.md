@@ -16,7 +16,7 @@ It's written in Stet, whose pages are experimental. It has only been tried in Ch
 2. **Hold** Space, the big button or the picture. The fresh roll takes about four seconds to match the press, and then runs past it.
 3. **Let go** while the pink patch is in the green arc. The brush comes down for 0.4 seconds, and the patch has to pass under it.
 
-Let go with the patch in the green arc, which is when the button lights, and the join will hold. The arc shrinks on the last of the old roll, so it leaves out a patch that would arrive too late. A speed outside the green will most likely tear the sheet, and more than 2.5% from a match smudges at least a page even if it holds. The cue warns of that, whether the roll is slow or fast. A miss scuffs a page or two, and you can hold again. It's also the way to slow a roll that's too fast, since it coasts from when the brush lifts until you hold again. A tear, or a roll that runs out, ends the shift. A join on the roll's last millimeter is as strong as any, which is the best dare in the game.
+Let go with the patch in the green arc, which is when the button lights, and the join will hold. The arc shrinks on the last of the old roll, so it leaves out a patch that would arrive too late. A speed outside the green will most likely tear the sheet, and more than 2.5% from a match smudges at least a page even if it holds. The cue warns of that, whether the roll is slow or fast. It calls a slow roll "Nearly." under a green flag, and under a red one says to let go on the green all the same. A miss scuffs a page or two, and you can hold again. It's also the way to slow a roll that's too fast, since it coasts from when the brush lifts until you hold again. A tear, or a roll that runs out, ends the shift. A join on the roll's last millimeter is as strong as any, which is the best dare in the game.
 
 A green is *fair* if the button is lit for at least a quarter of a second on end, with the patch at 97.5% or faster. The flag reads JOIN HERE, and marks to within 0.3 m where the join would be made if you held from now on and let go on the first fair green. It stays there during that green, and if you pass the green up, it moves to the next fair one. If none would come, it's red: TOO LATE, at the core, if the old roll would run out first, and TOO FAST, at the brush, if the fresh roll would pass the safe speed first. It never moves while the brush is down. But a brush that's going to miss moves it as it comes down, since the roll gains no speed under the brush.
 
