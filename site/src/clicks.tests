@@ -1,8 +1,12 @@
 // A click that isn't meant as a move mustn't cost the player anything.
 import test_tabs { BrowserTab, becomes_true, css, wait }
-import ./helpers { account, cue, open_game, start_monday, wait_for_cue, wait_for_green }
+import ./helpers {
+  Reader, account, cue, dial_percent, open_game, start_edition, start_monday, wait_for_cue,
+  wait_for_green,
+}
+import ./picture/ink { Lettering }
 
-with test_tabs
+with test_tabs, Lettering = Reader {}
 
 fn stop_while_held(tab: BrowserTab) {
   tab.press("escape")
@@ -222,4 +226,52 @@ test "holding spins the roll from the first moment" {
   tab.key_down("space")
   wait(3100ms)
   expect cue(tab).starts_with("Nearly.")
+}
+
+test "holding Space on a press that stopped at the last call spins the roll, and makes the join" {
+  set_time_limit(120s)
+  tab = start_edition(open_game(), "Parish Gazette")
+  wait_for_cue(tab, "Hold now!")
+  tab.press("escape")
+  tab.key_down("space")
+  expect not tab.is_visible("Press stopped") and tab.is_visible("Let go to join")
+  wait(3700ms)
+  wait_for_green(tab)
+  tab.key_up("space")
+  wait_for_cue(tab, "The join held.")
+}
+
+test "a hold that ends a pause leaves the roll coasting, and the next tap is a move as usual" {
+  set_time_limit(120s)
+  tab = start_monday()
+  wait(1s)
+  tab.press("escape")
+  expect_no_brush(tab, () => {
+    click_for(tab, :space, 1s)
+    wait(100ms)
+    expect cue(tab) == "Wait. What's left on the old roll will be wasted."
+    coasting_at = dial_percent()
+    wait(2900ms)
+    expect 0 < dial_percent() < coasting_at
+  })
+
+  expect account(tab, ".desk")[1] == "0.0 m"
+  tab.press("space")
+  expect cue(tab) == "The brush is down…"
+}
+
+test "a hold that a pause broke into brings the brush down off the green, once it's taken over" {
+  set_time_limit(120s)
+  tab = start_monday()
+  wait(1s)
+  tab.key_down("space")
+  wait(500ms)
+  stop_while_held(tab)
+  click_for(tab, :picture, 300ms)
+  expect tab.is_visible("Press stopped")
+  tab.key_down("space")
+  wait(1500ms)
+  expect tab.is_visible("Let go to join") and not is_lit(tab)
+  tab.key_up("space")
+  expect cue(tab) == "The brush is down…"
 }

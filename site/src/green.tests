@@ -1,14 +1,10 @@
 // It's proved that letting go on the green makes a join that holds. These test that the page shows
 // green just when the rules do.
 import test_tabs { BrowserTab, css, wait }
-import ./helpers { Reader, arc_color, lettered_at, open_game, start_edition }
+import ./helpers { Reader, arc_color, dial_percent, lettered_at, open_game, start_edition }
 import ./picture/ink { Lettering }
 
 with test_tabs, Lettering = Reader {}
-
-fn dial_percent() -> Int {
-  lettered_at(368.0, 166.0).strip_suffix("%")?.to_int() else panic("the dial has no speed")
-}
 
 fn dial_word() -> Text { lettered_at(368.0, 185.0) }
 

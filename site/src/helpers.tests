@@ -125,6 +125,10 @@ pub fn lettered_at(x: F64, y: F64) -> Text {
   latest?.args.text else panic("nothing has been lettered at ({x}, {y})")
 }
 
+pub fn dial_percent() -> Int {
+  lettered_at(368.0, 166.0).strip_suffix("%")?.to_int() else panic("the dial has no speed")
+}
+
 pub fn watch(edit run: Run, ticks: Int) {
   for _ in 0..ticks { _ = run.advance(0.005) }
 }

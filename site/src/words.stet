@@ -148,12 +148,12 @@ fn is_last_call(take shift: Shift) -> Bool {
 
 fn cue_while_held(shift: Shift) -> Str {
   match shift.signal() {
-    some(:matched) if patch_pace(shift) < full_pace - clean_slip =>
-      if flag.foresee(shift) is some(:join_here(_)) {
-        "Nearly. A join would hold now, but it would smudge pages."
-      } else {
-        "Running slow. Let go on the green, though it will smudge."
-      }
+    some(:matched) if patch_pace(shift) < full_pace - clean_slip => if flag.foresee(shift)
+        is some(:join_here(_)) {
+      "Nearly. A join would hold now, but it would smudge pages."
+    } else {
+      "Running slow. Let go on the green, though it will smudge."
+    }
     some(:matched) if patch_pace(shift) > full_pace + clean_slip =>
       "Running fast. Let go on the green, though it will smudge."
     some(:matched) => "Let go while the pink patch is in the green arc."
