@@ -55,14 +55,18 @@ fn push(tab: BrowserTab, control: Control) {
   }
 }
 
-fn click_for(tab: BrowserTab, control: Control, time: Duration) {
-  push(tab, control)
-  wait(time)
+fn lift(tab: BrowserTab, control: Control) {
   match control {
     :enter | :space => tab.key_up(control.name)
     :finger => tab.finger_up()
     :picture | :button => tab.pointer_up()
   }
+}
+
+fn click_for(tab: BrowserTab, control: Control, time: Duration) {
+  push(tab, control)
+  wait(time)
+  lift(tab, control)
 }
 
 // The clicks follow one another at once, so that they'd be caught if they added up.
@@ -274,4 +278,51 @@ test "a hold that a pause broke into brings the brush down off the green, once i
   expect tab.is_visible("Let go to join") and not is_lit(tab)
   tab.key_up("space")
   expect cue(tab) == "The brush is down…"
+}
+
+// What can happen to a hold on its way, after which it's still the same hold.
+type Handover = kept | to_another_control | through_a_pause
+
+// Gives the control that has the hold afterward.
+fn hand_over(tab: BrowserTab, control: Control, handover: Handover) -> Control {
+  if handover == :kept { return control }
+  other: Control = if control == :space { :finger } else { :space }
+  if handover == :through_a_pause { tab.press("escape") }
+  push(tab, other)
+  lift(tab, control)
+  if handover == :through_a_pause { wait(500ms) }
+  other
+}
+
+// The roll is far too slow at first and too fast at last, so the brush would scuff or tear.
+test "whatever ends a pause is a hold, which brings no brush down off the green however it goes on" {
+  set_time_limit(180s)
+  handover = each(Handover.all)
+  tab = start_edition(open_game(), "Night Run")
+  for index, control in Control.all {
+    tab.press("escape")
+    push(tab, control)
+    expect tab.is_visible("Let go to join")
+    holder = hand_over(tab, control, handover)
+    wait([500ms, 0ms, 1s, 2s, 4500ms][index])
+    while is_lit(tab) { wait(100ms) }
+    expect tab.is_visible("Let go to join")
+    lift(tab, holder)
+    expect tab.is_visible("Hold to spin") and not cue(tab).contains("brush")
+  }
+
+  wait(2500ms)
+  expect account(tab, ".desk")[1] == "0.0 m" and dial_percent() > 80
+}
+
+test "Space carries on when Clock off has the focus, and its hold ends when it comes up" {
+  set_time_limit(120s)
+  tab = start_edition(open_game(), "Night Run")
+  tab.click("Pause")
+  tab.focus("Clock off")
+  tab.key_down("space")
+  wait(600ms)
+  expect tab.is_visible("Let go to join")
+  tab.key_up("space")
+  expect tab.is_visible("Hold to spin") and cue(tab).starts_with("Wait.")
 }
