@@ -24,7 +24,7 @@ With the button and the brush both up, the cue says to wait while the flag is gr
 
 Creased layers have three quarters of their paper's strength. A lopsided roll tugs at the sheet once a turn, and its patch may be faster or slower than the needle suggests. The flag allows for both.
 
-Escape pauses, and so does leaving the window. If that broke into a hold, the press stays stopped until the button has been held for half a second, and then carries on with that hold. Letting go sooner changes nothing. Keys and fingers that overlap count as one hold. Any other pause ends at once, and the press of the button that ends it does nothing else. For the first half second after that, or after a shift starts, holding spins the roll as usual, but letting go brings the brush down only on the green.
+Escape pauses, and so does leaving the window. If that broke into a hold, the press stays stopped until the button has been held for half a second, and then carries on with that hold. Letting go sooner changes nothing. Keys and fingers that overlap count as one hold. Any other pause ends at once, and the press of the button that ends it is a hold, which spins the roll from that moment. Letting go of that hold brings the brush down only on the green, however long it has lasted, and even if it was taken over after another pause. The same goes for any hold that's let go in the first half second after such a pause, or after a shift starts.
 
 Below ten frames a second the press slows down, so that it never leaps ahead of you. The last roll needs no join, and goes by three times as fast. The browser keeps your best count for each edition that you've finished, and the page opens on the first that has none, or else on Sunday. The report leaves out a loss that's zero, or that would read as 0.0 m, and writes its numbers without commas.
 

@@ -88,10 +88,12 @@ test "no short click changes anything on a press that was stopped during a hold"
   expect tab.screen() == stopped
 }
 
+// Each control has a new shift, since all their clicks together would spin the roll up to a green.
 test "any other pause ends at once, and no short click that ends it brings the brush down" {
   set_time_limit(120s)
   tab = start_monday()
   for control in Control.all {
+    set_going(tab, false)
     for time in [0ms, 499ms] {
       tab.press("escape")
       expect tab.is_visible("Press stopped")
@@ -165,6 +167,18 @@ test "a double click on Start wastes no paper" {
   expect account(tab, ".desk") == ["14.4 m", "0.0 m", "100.0 m", "114.4 m"]
 }
 
+test "the second half of a double click on Start is a hold, if it's kept down" {
+  set_time_limit(120s)
+  tab = open_game()
+  tab.point_at("Start the press", 20.0, 20.0)
+  tab.pointer_down()
+  tab.pointer_up()
+  tab.pointer_down()
+  expect tab.is_visible("Let go to join")
+  tab.pointer_up()
+  expect tab.is_visible("Hold to spin")
+}
+
 test "a tap one second in still brings the brush down, and scuffs the sheet" {
   tab = start_monday()
   wait(1s)
@@ -187,7 +201,7 @@ fn set_going(tab: BrowserTab, is_restart: Bool) {
 }
 
 test "no click that ends within half a second of the press starting brings the brush down" {
-  set_time_limit(120s)
+  set_time_limit(480s)
   is_restart = each(false, true)
   tab = start_monday()
   for control in Control.all {

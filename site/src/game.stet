@@ -24,6 +24,9 @@ pub var best_before: Int? = none
 // The keys and pointers that are down. The button is let go when the last of them is.
 var holders = Set<Text>()
 
+// Whether the latest hold began by ending a pause. It's the same hold if it's taken over later.
+var did_hold_end_pause = false
+
 // When the press last started, or restarted from a pause that had no hold.
 var started_at = Clock.monotonic()
 
@@ -87,13 +90,15 @@ fn enter_result() {
 }
 
 pub fn press(holder: Str) {
-  if @is_running {
-    @holders.add(holder)
-    @run.hold()
-  } else if @phase == :paused {
-    // With no hold to take over, this press only ends the pause.
-    if @run.shift.is_held { @holders.add(holder) } else { set_going() }
-  }
+  if not (@is_running or @phase == :paused) { return }
+  @holders.add(holder)
+
+  // This press joins the hold that's under way, or takes over one that a pause broke into.
+  if @run.shift.is_held { return }
+
+  @did_hold_end_pause = @phase == :paused
+  if @did_hold_end_pause { set_going() }
+  @run.hold()
 }
 
 // This goes by the clock, since the time between two frames may have begun before the press did.
@@ -109,8 +114,8 @@ pub fn let_go(holder: Str) {
   @holders.swap_remove(holder)
   if not @holders.is_empty() or @phase != :playing { return }
 
-  // This may be the second half of a double click that started the press.
-  @run.release(is_wary: Clock.monotonic() - @started_at < longest_click)
+  // The player may only have meant to start the press, with one click or with a double click.
+  @run.release(is_wary: @did_hold_end_pause or Clock.monotonic() - @started_at < longest_click)
 }
 
 // A hold that's interrupted mustn't bring the brush down, so the shift waits just as it is.
