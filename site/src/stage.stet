@@ -34,11 +34,12 @@ pub view Holdable(children: view(), ...div) {
     // Listening for moves makes the element follow a pointer that slides off it.
     on.pointermove={}
     on.pointerup={game.let_go("pointer {event.id}")}
-    // A phone moves a tap to the nearest thing that listens for clicks, which could end the shift.
-    on.click={}
-    role="presentation"
     on.pointercancel={game.pause()}
     on.contextmenu={if game.is_on_shift { event.prevent_default() }}
+    // Without this, a phone would move a tap on the picture to a nearby button that ends the shift.
+    on.click={}
+    role="presentation"
+    data-allow-double-press=""
     class.holdable={game.is_on_shift}
     ...
   >
