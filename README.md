@@ -20,7 +20,7 @@ Let go with the patch in the green arc, which is when the button lights, and the
 
 A green is *fair* if the button is lit for at least a quarter of a second on end, with the patch at 97.5% or faster. The flag reads JOIN HERE, and marks to within 0.3 m where the join would be made if you held from now on and let go on the first fair green. It stays there during that green, and if you pass the green up, it moves to the next fair one. If none would come, it's red: TOO LATE, at the core, if the old roll would run out first, and TOO FAST, at the brush, if the fresh roll would pass the safe speed first. It never moves while the brush is down. But a brush that's going to miss moves it as it comes down, since the roll gains no speed under the brush.
 
-With the button and the brush both up, the cue says to wait while the flag is green and more than 6 m from the core, at any speed, and begins with "Missed." if the roll is still turning from a miss. Otherwise it invites you to hold, or to let a roll that's over 100% slow first. Two cues come before all of those. "Hold now!" shows for the last half second in which starting still works, wherever the flag is, at any speed and after a miss too. Under TOO LATE it's too late to be sure, though a green that isn't fair may still come.
+With the button and the brush both up, the cue says to wait while the flag is green and more than 6 m from the core, at any speed, and begins with "Missed." if the roll is still turning from a miss. Otherwise it invites you to hold, or to let a roll that's over 100% slow first. Two cues come before all of those. "Hold now!" shows for the last half second in which starting still works, wherever the flag is, at any speed and after a miss too. Under TOO LATE it's too late to be sure, though a green that isn't fair may still come. While the brush is down, the cue says only that. A hold gains nothing until it lifts, so no chance is lost, but the call that follows may be shorter than half a second.
 
 Creased layers have three quarters of their paper's strength. A lopsided roll tugs at the sheet once a turn, and its patch may be faster or slower than the needle suggests. The flag allows for both.
 
@@ -54,7 +54,8 @@ These are proved of all seven editions, for any rolls and any use of the button.
 - **A join holds only if the patch makes contact and the tension stays within that paper's strength.** The roll changes only while the brush is down and the patch is under it, and the brush comes down only when the button is let go. The brush never speeds the fresh roll or pulls the patch toward it. The tension goes by the patch's own speed, and the strength is the weaker paper's, creases included. The two are compared until the spring has settled, and ordinary running never overloads the join after that.
 - **Pages containing a join never count as good copies,** even if they have just a millimeter of it. Nor do smudged pages, and every other page that reaches the folder does.
 - **Letting go on the green makes a join that holds,** at any change of roll, however little of the old roll is left, and whatever is done with the button afterward (rules/promise.stet). The one exception is a night that's clocked off before the join has settled.
-- **If you start holding while the flag is green, and keep holding, a fair green comes before the old roll runs out** (rules/flag.stet). The cue says "Hold now!" only when that's so. That the join is then made where the flag stands is only tested, as are the flag's other rules.
+- **If you start holding while the flag is green, and keep holding, a fair green comes before the old roll runs out** (rules/flag.stet). That the join is then made where the flag stands is only tested, as are the flag's other rules.
+- **The cue never has you wait past the last moment at which the flag is green** (words.stet). With the button and the brush up, it says "Hold now!" just when the flag is green and wouldn't be in half a second, and "Too late to be sure" under TOO LATE. Short of that call, it says "Wait." just when the flag is green and more than 6 m from the core. When the button is lit under a red flag, it says to let go. That the flag is green whenever a hold would meet a fair green is only tested.
 - **A roll is fetched just when a night's join has held within the allowance, and a shift's speed and supply change at no other time.** The waste is the figure that the desk shows, and the allowance includes any meter that this join has earned. Each fetch adds one roll and 0.2 m/s, up to 6.0 m/s. The allowance is 20 m, and 1 m for each join that has held with less than 2 m on the core. A night reaches its last roll only when it's over the allowance.
 - **Clocking off never scores fewer copies than there were when the press stopped.** Any night that hasn't ended can be clocked off, and no other shift can. It cuts every whole page that's in the press, sweeps out less than a page, and leaves just the paper on the rolls as remaining. A join that's still settling doesn't count as held, and the press never clocks off by itself.
 - A shift scores just its good copies, and only once it has ended. A wreck scores only in a night.
@@ -76,12 +77,13 @@ These are only tested.
 - That the page shows the count of good copies, and not of every page: on the desk, in the report's headline, story and stars, in the record, in the bundles, and on the folder's counter and the bin's.
 - That the dial, the arc and the button show green when the rules do.
 - That the flag marks the first fair green and stays there, and that letting go at any moment of that green joins within 0.3 m of it. That it's red only when no fair green would come, and gives the right reason.
-- When each cue shows, and that a hold at any moment of "Hold now!" delivers the edition, on generated deals.
+- When each of the other cues shows, and that a hold at any moment of "Hold now!" delivers the edition, on generated deals.
 - That "Hold now!" shows for a full half second at every change of a night's rolls, and that the flag comes within 0.45 m of the core. Each fetched roll is checked for a fair green as it's dealt. That the check is enough, and that some deal always passes it, is tested on generated nights.
 - A night's bundles, and its desk, warning, stamp and report, which are tried on a phone too. The page plays 26 joins in the tests and 100 in slow/, and the rules play 100 on generated nights.
 - The "Clock off" button, and the story, table and record that follow it. It's tapped on a screen 280 pixels wide.
 - That a stopped press's words and button show whole and apart, on screens from 240 pixels wide and with fonts of 12 to 32 pixels. On five small screens, a fingertip carries on from the middle of the picture, and from 6 pixels below the button.
 - That no click shorter than half a second on a stopped press brings the brush down, and that the half second after a start is timed as it should be.
+- That any control which ends a pause with no hold spins the roll, and scuffs and tears nothing when it's let go.
 - That a muted page starts no sound, and its motor is silent. The tests hear the sounds as they're handed to the browser.
 - The formulas for the spring, the motor, a lopsided roll and a crease's strength. They're a toy's, and the proofs take them as given.
 - The figures in the table of editions, and that deals differ from one another.
