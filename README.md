@@ -20,7 +20,7 @@ Let go with the patch in the green arc, which is when the button lights, and the
 
 A green is *fair* if the button is lit for at least a quarter of a second on end, with the patch at 97.5% or faster. The flag reads JOIN HERE, and marks to within 0.3 m where the join would be made if you held from now on and let go on the first fair green. It stays there during that green, and if you pass the green up, it moves to the next fair one. If none would come, it's red: TOO LATE, at the core, if the old roll would run out first, and TOO FAST, at the brush, if the fresh roll would pass the safe speed first. It never moves while the brush is down. But a brush that's going to miss moves it as it comes down, since the roll gains no speed under the brush.
 
-With the button and the brush both up, the cue says to wait while the flag is green and more than 6 m from the core, at any speed, and begins with "Missed." if the roll is still turning from a miss. Otherwise it invites you to hold, or to let a roll that's over 100% slow first. Two cues come before all of those. "Hold now!" shows for the last half second in which starting still works, wherever the flag is, at any speed and after a miss too. Under TOO LATE it's too late to be sure, though a green that isn't fair may still come. While the brush is down, the cue says only that. A hold gains nothing until it lifts, so no chance is lost, but the call that follows may be shorter than half a second.
+With the button and the brush both up, the cue says to wait while the flag is green and more than 6 m from the core, at any speed, and begins with "Missed." if the roll is still turning from a miss. Otherwise it invites you to hold, or to let a roll that's over 100% slow first. Two cues come before all of those. "Hold now!" shows for the last half second in which starting still works, wherever the flag is, at any speed and after a miss too. Under TOO LATE it's too late to be sure, though a green that isn't fair may still come. While the brush is down, the cue stays at "The brush is down…". A hold gains nothing until it lifts, so no chance is lost, but the call that follows may be shorter than half a second.
 
 Creased layers have three quarters of their paper's strength. A lopsided roll tugs at the sheet once a turn, and its patch may be faster or slower than the needle suggests. The flag allows for both.
 
