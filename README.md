@@ -28,6 +28,11 @@ Escape pauses, and so does leaving the window. If that broke into a hold, the pr
 
 Below ten frames a second the press slows down, so that it never leaps ahead of you. The last roll needs no join, and goes by three times as fast. The browser keeps your best count for each edition that you've finished, and the page opens on the first that has none, or else on Sunday. The report leaves out a loss that's zero, or that would read as 0.0 m, and writes its numbers without commas.
 
+## Known limits
+
+- Enter doesn't work the big button after a click on Pause, because the button has lost the focus. Space always works.
+- Saturday leaves about a quarter of a second to let go when slowing a roll that's too fast.
+
 ## The Night Run
 
 Sunday is open from the start, and is played as any other day is. Every roll is 50 m. Rolls 1 and 2 have Monday's paper, 3 and 4 Tuesday's, and so on, with Saturday's from roll 11 onward. Between different papers the weaker decides. The night starts with two rolls, and the others count as supplied only once they're fetched.
@@ -82,7 +87,7 @@ These are only tested.
 - A night's bundles, and its desk, warning, stamp and report, which are tried on a phone too. The page plays 26 joins in the tests and 100 in slow/, and the rules play 100 on generated nights.
 - The "Clock off" button, and the story, table and record that follow it. It's tapped on a screen 280 pixels wide.
 - That a stopped press's words and button show whole and apart, on screens from 240 pixels wide and with fonts of 12 to 32 pixels. On five small screens, a fingertip carries on from the middle of the picture, and from 6 pixels below the button.
-- That no click shorter than half a second on a stopped press brings the brush down, and that the half second after a start is timed as it should be.
+- That a click shorter than half a second on a stopped press brings the brush down only if it's let go on the green, and that the half second after a start is timed as it should be.
 - That any control which ends a pause with no hold spins the roll, and scuffs and tears nothing when it's let go.
 - That a muted page starts no sound, and its motor is silent. The tests hear the sounds as they're handed to the browser.
 - The formulas for the spring, the motor, a lopsided roll and a crease's strength. They're a toy's, and the proofs take them as given.
