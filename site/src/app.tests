@@ -1,5 +1,7 @@
 import test_tabs { becomes_true, css, wait }
-import ./helpers { account, cue, make_join, open_game, start_monday, wait_for_cue, wait_for_green }
+import ./helpers {
+  account, cue, make_join, open_at_size, open_game, start_monday, wait_for_cue, wait_for_green,
+}
 
 with test_tabs
 
@@ -170,8 +172,7 @@ test "muting is remembered, and doesn't take Space away from the press" {
 test "the whole press is in view when a shift starts, on any screen" {
   set_time_limit(120s)
   (width, height) = each((320, 568), (390, 760), (844, 390), (768, 1024), (1024, 640), (1920, 1080))
-  tab = open_game()
-  tab.resize(width, height)
+  tab = open_at_size(width, height)
   expect not tab.overflows_horizontally(css("html"))
   tab.click(css(".week button", showing: "Election Special"))
   tab.click("Start the press")

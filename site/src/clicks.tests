@@ -1,8 +1,8 @@
 // A click that isn't meant as a move mustn't cost the player anything.
 import test_tabs { BrowserTab, becomes_true, css, wait }
 import ./helpers {
-  Reader, account, cue, dial_percent, open_game, start_edition, start_monday, wait_for_cue,
-  wait_for_green,
+  Reader, account, cue, dial_percent, is_lit, open_game, start_edition, start_monday, start_night,
+  wait_for_cue, wait_for_green,
 }
 import ./picture/ink { Lettering }
 
@@ -218,8 +218,6 @@ test "no click that ends within half a second of the press starting brings the b
   expect cue(tab) == "The brush is down…"
 }
 
-fn is_lit(tab: BrowserTab) -> Bool { tab.count(css(".big-button.lit")) == 1 }
-
 // A miss at speed leaves the roll fast enough for a green to come just after the restart.
 test "letting go on the green makes a join, even within half a second of a restart" {
   set_time_limit(120s)
@@ -312,7 +310,7 @@ fn hand_over(tab: BrowserTab, control: Control, handover: Handover) -> Control {
 test "whatever ends a pause is a hold, which brings no brush down off the green however it goes on" {
   set_time_limit(180s)
   handover = each(Handover.all)
-  tab = start_edition(open_game(), "Night Run")
+  tab = start_night()
   for index, control in Control.all {
     tab.press("escape")
     push(tab, control)
@@ -331,7 +329,7 @@ test "whatever ends a pause is a hold, which brings no brush down off the green 
 
 test "Space carries on when Clock off has the focus, and its hold ends when it comes up" {
   set_time_limit(120s)
-  tab = start_edition(open_game(), "Night Run")
+  tab = start_night()
   tab.click("Pause")
   tab.focus("Clock off")
   tab.key_down("space")

@@ -1,14 +1,12 @@
 // Clocking off from a night, as it's done on the page.
-import test_tabs { BrowserTab, css, open_blank_tab, wait }
+import test_tabs { BrowserTab, css, wait }
 import ./helpers {
-  Reader, account, cue, lettered_at, open_game, start_edition, start_monday, wait_exactly,
-  wait_for_report,
+  Reader, account, cue, lettered_at, open_on_touch_screen, records, start_edition, start_monday,
+  start_night, wait_exactly, wait_for_report,
 }
 import ./picture/ink { Lettering }
 
 with test_tabs, Lettering = Reader {}
-
-fn start_night() -> BrowserTab { start_edition(open_game(), "Night Run") }
 
 fn clock_off(tab: BrowserTab) {
   tab.click("Pause")
@@ -20,8 +18,6 @@ fn clock_off(tab: BrowserTab) {
 fn front_page(tab: BrowserTab) -> List<Text> { tab.texts(css("dialog :is(h2, .lead)")) }
 
 fn verdicts(tab: BrowserTab) -> List<Text> { tab.texts(css("dialog tbody td:last-child")) }
-
-fn record(tab: BrowserTab) -> Text { tab.texts(css(".record"))[6] }
 
 // Every night is dealt alike in a test, and has its patch at the brush after this long a hold.
 fn join_after(tab: BrowserTab, ms: Int) {
@@ -57,7 +53,7 @@ test "the report, the desk, the folder and the menu all count the copies that we
   expect tab.texts(css(".count p")) == ["65 good copies"] and lettered_at(1038.0, 366.0) == "0065"
   expect account(tab, "dialog") == ["26.0 m", "0.2 m", "73.8 m", "100.0 m"]
   tab.click("All editions")
-  expect record(tab) == "☆☆☆ best 65"
+  expect records(tab)[6] == "☆☆☆ best 65"
 }
 
 test "the record is kept for a player who doesn't stay for the report" {
@@ -66,7 +62,7 @@ test "the record is kept for a player who doesn't stay for the report" {
   tab.click("Pause")
   tab.click("Clock off")
   tab.reload()
-  expect record(tab) == "☆☆☆ best 16"
+  expect records(tab)[6] == "☆☆☆ best 16"
 }
 
 test "the report lists a clocked-off night's join, and what it cost" {
@@ -155,12 +151,7 @@ test "each way out of a shift shows whole on the narrowest phone, and can be tap
   set_time_limit(120s)
   (title, button, best) =
     each(("Night Run", "Clock off", "☆☆☆ best 25"), ("Parish Gazette", "Give up this shift", "☆☆☆"))
-  tab = open_blank_tab()
-  tab.add_touch_screen()
-  tab.visit("/")
-  tab.set_frame_rate(10)
-  tab.resize(280, 568)
-  _ = start_edition(tab, title)
+  tab = start_edition(open_on_touch_screen(280, 568), title)
   wait(1s)
   tab.tap("Pause")
   expect tab.texts(css(".paused button")) == [button]
@@ -176,5 +167,5 @@ test "each way out of a shift shows whole on the narrowest phone, and can be tap
   tab.finger_up()
   expect not tab.is_visible("Press stopped")
   tab.reload()
-  expect tab.texts(css(".record")) == List<Text>.filled(6, "☆☆☆") + [best]
+  expect records(tab) == List<Text>.filled(6, "☆☆☆") + [best]
 }

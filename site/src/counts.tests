@@ -2,8 +2,8 @@
 // the page gives a count, on shifts in which some of the pages are spoiled.
 import test_tabs { BrowserTab, css, wait }
 import ./helpers {
-  Reader, account, lettered_at, make_join, numbers_in, open_game, open_with_saved, print_monday,
-  scuff, start_edition, start_monday, wait_for_cue, wait_for_green, wait_for_report,
+  Reader, account, lettered_at, make_join, numbers_in, open_with_saved, print_monday, records,
+  scuff, start_edition, start_monday, start_night, wait_for_cue, wait_for_green, wait_for_report,
 }
 import ./picture/ink { Lettering }
 
@@ -71,7 +71,7 @@ test "the headline, the stars and the record go by the good copies" {
   expect tab.is_visible("Your record is 245.")
   expect (folder_counter(), bin_counter()) == ("0{copies}", "{joined + smudged}")
   tab.click("All editions")
-  expect tab.texts(css(".record"))[0] == "★☆☆ best 245"
+  expect records(tab)[0] == "★☆☆ best 245"
 }
 
 // The fresh roll takes 3.9 seconds to match the press, and then gains 6% a second.
@@ -95,7 +95,7 @@ test "the picture's other figures follow the shift" {
 
 test "a night's nameplate gives the roll, and no total" {
   set_time_limit(120s)
-  tab = start_edition(open_game(), "Night Run")
+  tab = start_night()
   make_join(tab)
   wait(3s)
   expect lettered_at(812.0, 514.0) == "ROLL 2"

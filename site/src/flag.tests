@@ -1,9 +1,9 @@
 // advice.tests checks the flag's forecast. These read back the flag that the page draws, and the
 // cue that goes with it.
-import test_tabs { becomes_true, css, wait }
+import test_tabs { becomes_true, wait }
 import ./helpers {
-  Reader, account, cue, join_at_once, lettered_at, open_game, standing, start_edition, start_monday,
-  wait_exactly, wait_for_cue, wait_for_green,
+  Reader, account, cue, is_lit, join_at_once, lettered_at, open_game, standing, start_edition,
+  start_monday, start_night, wait_exactly, wait_for_cue, wait_for_green,
 }
 import ./picture/ink { Lettering }
 
@@ -49,20 +49,19 @@ test "on a Monday that's held throughout, the flag moves on after each green, un
   wait(3800ms)
   var moves = 0, was_lit = false, from_core: F64? = none
   while flag().0 == "JOIN HERE" {
-    is_lit = tab.count(css(".big-button.lit")) == 1
     now_from_core = meters_on_the_roll() - (650.0 - flag().1) * 28.8 / 620.0
-    if from_core is some(before) and was_lit and not is_lit {
+    if from_core is some(before) and was_lit and not is_lit(tab) {
       expect 3.3 < before - now_from_core < 4.2
       moves += 1
     } else if from_core is some(before) {
       expect before.is_near(now_from_core, 0.3)
     }
 
-    (was_lit, from_core) = (is_lit, now_from_core)
+    (was_lit, from_core) = (is_lit(tab), now_from_core)
     wait(100ms)
   }
 
-  expect moves >= 2 and was_lit and tab.count(css(".big-button.lit")) == 0
+  expect moves >= 2 and was_lit and not is_lit(tab)
   expect flag().0 == "TOO FAST" and meters_on_the_roll() > 6.0
 }
 
@@ -85,7 +84,7 @@ test "after a miss near the core, the cue calls the last chance though the roll 
 
 test "after a stray tap early in a night, the cue says to wait, and the next roll is fetched" {
   set_time_limit(120s)
-  tab = start_edition(open_game(), "Night Run")
+  tab = start_night()
   wait(1s)
   tab.key_down("space")
   wait(100ms)

@@ -1,14 +1,12 @@
 // It's proved that letting go on the green makes a join that holds. These test that the page shows
 // green just when the rules do.
-import test_tabs { BrowserTab, css, wait }
-import ./helpers { Reader, arc_color, dial_percent, lettered_at, open_game, start_edition }
+import test_tabs { wait }
+import ./helpers { Reader, arc_color, dial_percent, is_lit, lettered_at, open_game, start_edition }
 import ./picture/ink { Lettering }
 
 with test_tabs, Lettering = Reader {}
 
 fn dial_word() -> Text { lettered_at(368.0, 185.0) }
-
-fn is_lit(tab: BrowserTab) -> Bool { tab.count(css(".big-button.lit")) == 1 }
 
 // Thursday's thin paper is safe from 93.2% to 109.7%, until its creases come after seven seconds.
 // The dial rounds to a whole number, so it may say either thing at 93% and at 110%.

@@ -1,5 +1,5 @@
 // Ways for a test to play the game.
-import test_tabs { BrowserTab, becomes_true, css, open_tab, wait }
+import test_tabs { BrowserTab, becomes_true, css, open_blank_tab, open_tab, wait }
 import ./picture/ink { Lettering, Pen, Point }
 import ./picture/room
 import ./rules/flag
@@ -15,10 +15,26 @@ pub fn open_game() -> BrowserTab {
   tab
 }
 
-pub fn open_with_saved(records: Str) -> BrowserTab {
+pub fn open_with_saved(saved: Str) -> BrowserTab {
   tab = open_game()
-  tab.store(:local, "flying-splice.records", records)
+  tab.store(:local, "flying-splice.records", saved)
   tab.reload()
+  tab
+}
+
+pub fn open_at_size(width: Int, height: Int) -> BrowserTab {
+  tab = open_game()
+  tab.resize(width, height)
+  tab
+}
+
+// A touch screen has to be there before the page loads.
+pub fn open_on_touch_screen(width: Int, height: Int) -> BrowserTab {
+  tab = open_blank_tab()
+  tab.add_touch_screen()
+  tab.visit("/")
+  tab.set_frame_rate(10)
+  tab.resize(width, height)
   tab
 }
 
@@ -34,6 +50,10 @@ pub fn start_edition(tab: BrowserTab, title: Str) -> BrowserTab {
   tab
 }
 
+pub fn start_night() -> BrowserTab { start_night_in(open_game()) }
+
+pub fn start_night_in(tab: BrowserTab) -> BrowserTab { start_edition(tab, "Night Run") }
+
 // A frame at 200 a second is one tick, so this stops on the very tick.
 pub fn wait_exactly(tab: BrowserTab, ms: Int) {
   wait(100ms * (ms / 100))
@@ -48,9 +68,9 @@ pub fn wait_for_cue(tab: BrowserTab, start: Str) {
   expect becomes_true(15s, () => cue(tab).starts_with(start))
 }
 
-pub fn wait_for_green(tab: BrowserTab) {
-  expect becomes_true(5s, () => tab.count(css(".big-button.lit")) == 1)
-}
+pub fn is_lit(tab: BrowserTab) -> Bool { tab.count(css(".big-button.lit")) == 1 }
+
+pub fn wait_for_green(tab: BrowserTab) { expect becomes_true(5s, () => is_lit(tab)) }
 
 // Follows the page's own cues through one change of roll. It passes up a green that goes out
 // within 3.7 seconds, which is too soon to be fair.
@@ -83,6 +103,12 @@ pub fn account(tab: BrowserTab, within: Str) -> List<Text> {
 
 // The roll, the speed and the waste that a night's desk shows, each after its label.
 pub fn standing(tab: BrowserTab) -> List<Text> { tab.texts(css(".standing :is(dt, dd)")) }
+
+// The good copies that the desk shows.
+pub fn copies(tab: BrowserTab) -> Int { numbers_in(tab, ".count p")[0] }
+
+// Each edition's stars and best count on the menu, from Monday to Sunday.
+pub fn records(tab: BrowserTab) -> List<Text> { tab.texts(css(".record")) }
 
 pub fn wait_for_report(tab: BrowserTab) {
   expect becomes_true(20s, () => tab.count(css("dialog")) == 1)

@@ -1,8 +1,8 @@
 // Nights that are kept going on the page, by joins at the very end of each roll.
 import test_tabs { BrowserTab, becomes_true, css, wait }
 import ./helpers {
-  account, color, cue, join_at_once, numbers_in, open_game, open_with_saved, scuff, standing,
-  start_edition, wait_for_cue, wait_for_report,
+  account, color, copies, cue, is_lit, join_at_once, numbers_in, open_at_size, open_with_saved,
+  records, scuff, standing, start_night, start_night_in, wait_for_cue, wait_for_report,
 }
 import ./picture/ink
 
@@ -15,10 +15,7 @@ fn join_at_the_core(tab: BrowserTab) {
   wait(400ms)
   tab.key_down("space")
   wait(3s)
-  expect becomes_true(3s, () => {
-    tab.count(css(".big-button.lit")) == 1 and numbers_in(tab, ".remaining dd")[0] < 60
-  })
-
+  expect becomes_true(3s, () => is_lit(tab) and numbers_in(tab, ".remaining dd")[0] < 60)
   tab.key_up("space")
   wait(1300ms)
   wait_for_cue(tab, "The join held.")
@@ -32,12 +29,10 @@ fn dare(tab: BrowserTab, joins: Int) {
   }
 }
 
-fn copies(tab: BrowserTab) -> Int { numbers_in(tab, ".count p")[0] }
-
 // Every night's first join is dealt alike in a test, and this one leaves about 19 m.
 test "a miss can bring the desk's warning, and a daring join can take it away" {
   set_time_limit(120s)
-  tab = start_edition(open_game(), "Night Run")
+  tab = start_night()
   wait(3s)
   join_at_once(tab)
   wait(3s)
@@ -69,12 +64,10 @@ fn tear(tab: BrowserTab) {
 }
 
 fn night_with_best_of_1300(joins: Int) -> BrowserTab {
-  tab = start_edition(open_with_saved(`{"best":{"sunday":1300}}`), "Night Run")
+  tab = start_night_in(open_with_saved(`{"best":{"sunday":1300}}`))
   dare(tab, joins)
   tab
 }
-
-fn record(tab: BrowserTab) -> Text { tab.texts(css(".record"))[6] }
 
 test "a night that tears at about 900 copies earns a star, and leaves a better record standing" {
   set_time_limit(180s)
@@ -83,7 +76,7 @@ test "a night that tears at about 900 copies earns a star, and leaves a better r
   expect 850 <= copies(tab) <= 950 and tab.texts(css("dialog .stars")) == ["★☆☆"]
   expect tab.is_visible("Your record is 1300.")
   tab.click("All editions")
-  expect record(tab) == "★★☆ best 1300"
+  expect records(tab)[6] == "★★☆ best 1300"
 }
 
 test "a night that tears at about 1,400 copies earns two stars, and takes the record" {
@@ -94,7 +87,7 @@ test "a night that tears at about 1,400 copies earns two stars, and takes the re
   expect 1350 <= score <= 1450 and tab.texts(css("dialog .stars")) == ["★★☆"]
   expect tab.is_visible("A new record, up from 1300!")
   tab.reload()
-  expect record(tab) == "★★☆ best {score}"
+  expect records(tab)[6] == "★★☆ best {score}"
 }
 
 test "leaving the page at 1,500 copies leaves the night's record as it was" {
@@ -103,7 +96,7 @@ test "leaving the page at 1,500 copies leaves the night's record as it was" {
   expect becomes_true(5s, () => copies(tab) >= 1500)
   tab.click("Pause")
   tab.reload()
-  expect record(tab) == "★★☆ best 1300"
+  expect records(tab)[6] == "★★☆ best 1300"
 }
 
 test "at 1,290 copies, clocking off takes a record of 1,300, and leaving the page doesn't" {
@@ -127,7 +120,7 @@ test "at 1,290 copies, clocking off takes a record of 1,300, and leaving the pag
     tab.reload()
   }
 
-  expect record(tab) == (if is_clocked_off { "★★☆ best 1306" } else { "★★☆ best 1300" })
+  expect records(tab)[6] == (if is_clocked_off { "★★☆ best 1306" } else { "★★☆ best 1300" })
 }
 
 // The right-hand bundles of the first row, the third and the fifth.
@@ -137,7 +130,7 @@ fn has_bundles(tab: BrowserTab) -> List<Bool> {
 
 test "a night's bundles are carried off at 600 copies, and the stack starts again" {
   set_time_limit(180s)
-  tab = start_edition(open_game(), "Night Run")
+  tab = start_night()
   dare(tab, 4)
   expect becomes_true(8s, () => copies(tab) >= 500)
   expect has_bundles(tab) == [true, true, false]
@@ -152,9 +145,7 @@ fn is_on_screen(tab: BrowserTab, target: Str) -> Bool {
 }
 
 fn expect_long_night(joins: Int) {
-  tab = open_game()
-  tab.resize(390, 664)
-  _ = start_edition(tab, "Night Run")
+  tab = start_night_in(open_at_size(390, 664))
   dare(tab, joins)
   expect copies(tab) > 120 * joins and account(tab, ".desk")[3] == "{50 * (joins + 2)}.0 m"
   expect standing(tab)[..5] == ["Roll", "{joins + 1}", "Speed", "6.0 m/s", "Waste"]

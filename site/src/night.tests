@@ -1,15 +1,13 @@
 // The Night Run, as it's played on the page.
-import test_tabs { BrowserTab, css, wait }
+import test_tabs { css, wait }
 import ./helpers {
-  account, cue, join_at_once, make_join, numbers_in, open_game, open_with_saved, scuff, standing,
-  start_edition, wait_for_cue, wait_for_green, wait_for_report,
+  account, cue, join_at_once, make_join, numbers_in, open_game, open_with_saved, records, standing,
+  start_night, wait_for_cue, wait_for_report,
 }
 
 with test_tabs
 
 const saved_week = `"monday":280,"tuesday":340,"wednesday":1,"thursday":2,"friday":3,"saturday":860`
-
-fn records(tab: BrowserTab) -> List<Text> { tab.texts(css(".record")) }
 
 test "Sunday is open from the start, with its own briefing and demonstration" {
   set_time_limit(120s)
@@ -45,7 +43,7 @@ test "a night that's left alone scores 109 copies, beside the week's records" {
 
 test "the next roll is supplied once the spring has settled, and the button waits for it" {
   set_time_limit(120s)
-  tab = start_edition(open_game(), "Night Run")
+  tab = start_night()
   make_join(tab)
   expect account(tab, ".desk")[3] == "100.0 m" and tab.is_visible("Hold to spin")
   expect standing(tab)[..4] == ["Roll", "2", "Speed", "3.6 m/s"]
@@ -57,7 +55,7 @@ test "the next roll is supplied once the spring has settled, and the button wait
 
 test "a join that's made at once goes over the allowance, and the night is delivered" {
   set_time_limit(120s)
-  tab = start_edition(open_game(), "Night Run")
+  tab = start_night()
   join_at_once(tab)
   wait_for_cue(tab, "Over")
   expect cue(tab) == "Over the allowance. This is the last roll." and tab.is_visible("Hands off")
@@ -79,7 +77,7 @@ test "a join that's made at once goes over the allowance, and the night is deliv
 
 test "leaving the page scores nothing, even on a night's last roll" {
   set_time_limit(120s)
-  tab = start_edition(open_game(), "Night Run")
+  tab = start_night()
   join_at_once(tab)
   wait_for_cue(tab, "Over")
   tab.click("Pause")

@@ -1,19 +1,12 @@
 // The panel of a stopped press. test/stopped_panel.py tries it with large text and a wide finger.
-import test_tabs { BrowserTab, css, open_blank_tab, wait }
-import ./helpers { open_game, start_edition }
+import test_tabs { css, wait }
+import ./helpers { copies, open_game, open_on_touch_screen, records, start_edition, start_night }
 
 with test_tabs
 
-fn copies(tab: BrowserTab) -> Text { tab.texts(css(".count p"))[0] }
-
 test "on a very small screen, the button is off the words and a tap in the middle carries on" {
   set_time_limit(120s)
-  tab = open_blank_tab()
-  tab.add_touch_screen()
-  tab.visit("/")
-  tab.set_frame_rate(10)
-  tab.resize(240, 430)
-  _ = start_edition(tab, each("Night Run", "Parish Gazette"))
+  tab = start_edition(open_on_touch_screen(240, 430), each("Night Run", "Parish Gazette"))
   wait(1s)
   tab.tap("Pause")
   words = tab.bounding_boxes(css(".paused :is(h2, p)"))
@@ -24,15 +17,15 @@ test "on a very small screen, the button is off the words and a tap in the middl
   picture = tab.bounding_box(css("canvas"))
   tab.finger_down(css("canvas"), picture.width / 2.0, picture.height / 2.0)
   tab.finger_up()
-  expect tab.is_visible("Pause") and copies(tab) == "9 good copies"
+  expect tab.is_visible("Pause") and copies(tab) == 9
 }
 
 test "a stopped night can only be clocked off" {
   set_time_limit(120s)
-  tab = start_edition(open_game(), "Night Run")
+  tab = start_night()
   wait(8s)
   tab.click("Pause")
-  expect copies(tab) == "72 good copies" and tab.texts(css(".paused button")) == ["Clock off"]
+  expect copies(tab) == 72 and tab.texts(css(".paused button")) == ["Clock off"]
 }
 
 test "any other day can only be given up, which scores nothing" {
@@ -49,5 +42,5 @@ test "any other day can only be given up, which scores nothing" {
     tab.click("Give up this shift")
   }
 
-  expect tab.texts(css(".record")) == List.filled(7, "☆☆☆")
+  expect records(tab) == List.filled(7, "☆☆☆")
 }

@@ -1,12 +1,10 @@
-import test_tabs { BrowserTab, css, wait }
+import test_tabs { css, wait }
 import ./helpers {
-  numbers_in, open_game, open_with_saved, print_monday, start_edition, start_monday, wait_for_cue,
-  wait_for_report,
+  numbers_in, open_game, open_with_saved, print_monday, records, start_edition, start_monday,
+  wait_for_cue, wait_for_report,
 }
 
 with test_tabs
-
-fn shown(tab: BrowserTab) -> List<Text> { tab.texts(css(".record")) }
 
 test "a delivered edition is remembered, and the page then opens on the next" {
   set_time_limit(120s)
@@ -14,7 +12,7 @@ test "a delivered edition is remembered, and the page then opens on the next" {
   print_monday(tab)
   copies = numbers_in(tab, "dialog h2")[0]
   tab.reload()
-  expect shown(tab)[..2] == ["★★☆ best {copies}", "☆☆☆"]
+  expect records(tab)[..2] == ["★★☆ best {copies}", "☆☆☆"]
   expect tab.texts(css(".dateline")) == ["Tuesday's Evening Echo"]
 }
 
@@ -24,7 +22,7 @@ test "a worse shift leaves the record standing" {
   print_monday(tab)
   expect tab.is_visible("Your record is 280.")
   tab.click("All editions")
-  expect shown(tab)[..3] == ["★★★ best 280", "★☆☆ best 5", "☆☆☆"]
+  expect records(tab)[..3] == ["★★★ best 280", "★☆☆ best 5", "☆☆☆"]
 }
 
 test "a better shift takes the record, and keeps what another tab has saved meanwhile" {
@@ -35,7 +33,7 @@ test "a better shift takes the record, and keeps what another tab has saved mean
   copies = numbers_in(tab, "dialog h2")[0]
   expect tab.is_visible("A new record, up from 200!")
   tab.reload()
-  expect shown(tab)[..3] == ["★★☆ best {copies}", "★★☆ best 340", "☆☆☆"]
+  expect records(tab)[..3] == ["★★☆ best {copies}", "★★☆ best 340", "☆☆☆"]
 }
 
 test "neither a demonstration nor a wreck sets a record" {
@@ -46,11 +44,11 @@ test "neither a demonstration nor a wreck sets a record" {
   tab.click("Start the press")
   wait_for_report(tab)
   tab.click("All editions")
-  expect shown(tab) == List.filled(7, "☆☆☆")
+  expect records(tab) == List.filled(7, "☆☆☆")
 }
 
 test "records that can't be read count as none" {
-  expect shown(open_with_saved("ribbons")) == List.filled(7, "☆☆☆")
+  expect records(open_with_saved("ribbons")) == List.filled(7, "☆☆☆")
 }
 
 test "a shift still gets its report when nothing can be saved" {

@@ -1,7 +1,8 @@
 // What a player has to read mustn't be cut off, whatever the size of the screen.
-import test_tabs { BrowserTab, css, wait }
+import test_tabs { BrowserTab, css }
 import ./helpers {
-  join_at_once, open_game, open_with_saved, print_monday, start_edition, start_monday, wait_for_cue,
+  join_at_once, open_at_size, open_with_saved, print_monday, start_monday, start_night_in,
+  wait_for_cue,
 }
 
 with test_tabs
@@ -76,9 +77,7 @@ test "Sunday's briefing fits every screen, and so does a long night's record" {
 test "a night's figures and its warning are in view with the picture, on a phone either way up" {
   set_time_limit(120s)
   (width, height) = each((280, 568), (390, 664), (568, 320), (844, 390), (1366, 768))
-  tab = open_game()
-  tab.resize(width, height)
-  _ = start_edition(tab, "Night Run")
+  tab = start_night_in(open_at_size(width, height))
   join_at_once(tab)
   wait_for_cue(tab, "Over")
   expect tab.count(css(".standing .warning")) == 1

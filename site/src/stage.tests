@@ -1,7 +1,7 @@
 // These read the drawing back, a pixel at a time.
-import test_tabs { BrowserTab, becomes_true, css, wait }
+import test_tabs { BrowserTab, becomes_true, wait }
 import ./helpers {
-  arc_color, color, make_join, numbers_in, open_game, scuff, start_edition, start_monday,
+  arc_color, color, is_lit, make_join, numbers_in, open_game, scuff, start_edition, start_monday,
   wait_for_cue, wait_for_green, wait_for_report,
 }
 import ./picture/ink
@@ -160,7 +160,7 @@ test "the arc shrinks as the old roll runs out, and a patch that's too late ligh
   // With more paper, the brush would reach this far.
   too_late = spindle.toward(-0.35, 82.0)
   expect color(tab, too_late.x, too_late.y) == ink.patch
-  expect tab.count(css(".big-button.lit")) == 0
+  expect not is_lit(tab)
   tab.key_up("space")
   wait_for_cue(tab, "The old roll has run out!")
 }

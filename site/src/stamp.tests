@@ -1,7 +1,8 @@
 // The stamp that says how a night's join went.
 import test_tabs { BrowserTab, css, wait }
 import ./helpers {
-  Reader, color, join_at_once, open_game, standing, start_edition, wait_for_cue, wait_for_report,
+  Reader, color, join_at_once, open_at_size, standing, start_night, start_night_in, wait_for_cue,
+  wait_for_report,
 }
 import ./picture/ink { Lettering }
 
@@ -30,7 +31,7 @@ fn expect_stamp_for_two_seconds() {
 
 test "a daring join's stamp comes once it has held, and has the meter that it earned" {
   set_time_limit(120s)
-  tab = start_edition(open_game(), "Night Run")
+  tab = start_night()
   join_daringly(tab)
   wait_for_cue(tab, "Stuck!")
   wait(1s)
@@ -48,7 +49,7 @@ test "a daring join's stamp comes once it has held, and has the meter that it ea
 
 test "the last join's stamp isn't hurried by the last roll, nor used up by a pause" {
   set_time_limit(120s)
-  tab = start_edition(open_game(), "Night Run")
+  tab = start_night()
   join_at_once(tab)
   wait_for_cue(tab, "Over")
   expect stamp().size == 2
@@ -62,9 +63,7 @@ test "the last join's stamp isn't hurried by the last roll, nor used up by a pau
 test "the stamp keeps clear of the strip, the dial and the rolls, on a phone too" {
   set_time_limit(120s)
   (width, height) = each((1280, 800), (390, 664))
-  tab = open_game()
-  tab.resize(width, height)
-  _ = start_edition(tab, "Night Run")
+  tab = start_night_in(open_at_size(width, height))
   join_daringly(tab)
   wait_for_cue(tab, "The join held.")
   around = [(60.0, 80.0), (260.0, 80.0), (304.0, 100.0), (304.0, 144.0), (200.0, 214.0)]
