@@ -4,6 +4,7 @@ import random
 import ./helpers { watch }
 import ./rules/edition { Edition }
 import ./rules/flag { Flag }
+import ./rules/play { Weekday, pass, pass_to_end }
 import ./rules/shift { Shift }
 import ./run { Run }
 import ./words { cue }
@@ -29,12 +30,8 @@ fn fair_greens(take shift: Shift) -> List<Green> {
   }
 }
 
-fn pass(edit shift: Shift, ticks: Int) {
-  for _ in 0..ticks { _ = shift.tick() }
-}
-
 // Stops at the first tick with this cue. It has to last 32 ticks, since this looks that far ahead.
-fn wait_for_cue(edit shift: Shift, wanted: Str) {
+fn pass_until_cue(edit shift: Shift, wanted: Str) {
   for stride in [32, 16, 8, 4, 2, 1] {
     loop {
       expect not shift.is_over()
@@ -62,20 +59,17 @@ fn join_on_first_fair_green(edit shift: Shift) {
 fn expect_delivered(edition: Edition, seed: Int, delay: Int) {
   var shift = edition.deal(seed)
   for _ in 0..edition.joins {
-    wait_for_cue(edit shift, "Hold now!")
+    pass_until_cue(edit shift, "Hold now!")
     pass(edit shift, delay)
     expect cue(shift) == "Hold now!"
     join_on_first_fair_green(edit shift)
   }
 
-  while not shift.is_over() { _ = shift.tick() }
+  pass_to_end(edit shift)
   expect shift.stage is :delivered
 }
 
 test "holding just as the cue says to delivers a Thursday" { expect_delivered(:thursday, 1, 0) }
-
-// The editions that have a fixed number of joins. The night's tests are at the end.
-type Weekday = Edition where it != :sunday
 
 type HalfSecond = Int where 0 <= it < 100
 
@@ -95,7 +89,7 @@ test "the last call ends just when no fair green would come, at every change of 
   set_time_limit(120s)
   var shift = edition.deal(seed)
   for _ in 0..edition.joins {
-    wait_for_cue(edit shift, "Hold now!")
+    pass_until_cue(edit shift, "Hold now!")
     var too_late = copy shift
     pass(edit too_late, 100)
     expect cue(too_late) == "Too late to be sure. Hold, and take any green."
@@ -214,7 +208,7 @@ fn expect_last_call_while_coasting(edition: Edition, seed: Int) {
   shift.hold()
   pass(edit shift, rng.below(100))
   shift.release_warily()
-  wait_for_cue(edit shift, "Hold now!")
+  pass_until_cue(edit shift, "Hold now!")
   var cues = List<Text>(), works = List<Bool>()
   for tick in 0..210 {
     if tick < 110 { cues.push(cue(shift)) }
@@ -343,7 +337,7 @@ test "however late a hold starts, a slow green is passed up just when a fair one
 }
 
 // Stops at the first tick at which the flag is no farther than this from the core.
-fn wait_for_flag(edit shift: Shift, stub: Int) {
+fn pass_until_flag(edit shift: Shift, stub: Int) {
   while shift.stage is :loading(_) { _ = shift.tick() }
   for stride in [64, 8, 1] {
     loop {
@@ -363,7 +357,7 @@ fn expect_night_is_fair(seed: Int, between: HalfSecond) {
   var shift = Shift.of_night(seed)
   for _ in 0..14 {
     var called = copy shift
-    wait_for_cue(edit called, "Hold now!")
+    pass_until_cue(edit called, "Hold now!")
     for delay in [0, 99, between] {
       var obeyed = copy called
       pass(edit obeyed, delay)
@@ -374,7 +368,7 @@ fn expect_night_is_fair(seed: Int, between: HalfSecond) {
     pass(edit called, 100)
     expect cue(called).starts_with("Too late") and fair_greens(called).is_empty()
 
-    wait_for_flag(edit shift, 450)
+    pass_until_flag(edit shift, 450)
     join_on_first_fair_green(edit shift)
     expect 400 <= shift.joins[shift.joins.size - 1].stub <= 450
   }

@@ -1,4 +1,5 @@
-// Ways for a test to play the game.
+// Ways for a test to play the game on the page, or as a Run. rules/play.tests has those for a
+// Shift.
 import test_tabs { BrowserTab, becomes_true, css, open_blank_tab, open_tab, wait }
 import ./picture/ink { Lettering, Pen, Point }
 import ./picture/room

@@ -1,5 +1,6 @@
 import ./rules/edition { Edition }
 import ./rules/paper { press_length }
+import ./rules/play { pass }
 import ./rules/roll { Roll }
 import ./rules/spinner { patch_angle }
 import ./rules/web { Span }
@@ -101,7 +102,7 @@ test "whatever speed the fresh roll has been left at, obeying the cues makes a j
   running = Roll { ..dealt.paper.rolls[0], length, creases }
   var shift = Shift(dealt.stride, [running, dealt.paper.rolls[1]])
   shift.hold()
-  for _ in 0..ticks_held { _ = shift.tick() }
+  pass(edit shift, ticks_held)
 
   while shift.joins.is_empty() {
     expect not shift.is_over()
@@ -114,7 +115,7 @@ test "a roll that's coasting with no miss behind it isn't said to have missed" {
   var shift = ready_shift(80_000)
   shift.hold()
   shift.release()
-  for _ in 0..100 { _ = shift.tick() }
+  pass(edit shift, 100)
 
   (pace, start) = each((3000, "Wait."), (12_000, "Let the roll slow to 100%"))
   shift.hold()

@@ -1,5 +1,6 @@
 import ./dancer
 import ./old_hand
+import ./play { Weekday, pass }
 import ./spinner
 
 test "Monday has 114.4 meters of paper, which would make 286 pages" {
@@ -56,9 +57,9 @@ test "the patch, the fat side and the creases differ from deal to deal" {
 test "a stray tap at the start never makes a join" (edition: Edition, seed: Int) {
   var shift = edition.deal(seed)
   shift.hold()
-  for _ in 0..20 { _ = shift.tick() }
+  pass(edit shift, 20)
   shift.release()
-  for _ in 0..spinner.brush_ticks { _ = shift.tick() }
+  pass(edit shift, spinner.brush_ticks)
   expect shift.stage is :ready
 }
 
@@ -84,9 +85,6 @@ test "the old hand gets a few rolls into any night, and delivers it" (seed: Int)
   expect shift.stage is :delivered and shift.joins.size >= 3 and shift.is_over_allowance()
 }
 
-// The editions that have a fixed number of joins.
-type Weekday = Edition where it != :sunday
-
 test "every deal can be printed" (edition: Weekday, seed: Int) {
   set_time_limit(120s)
   var shift = edition.deal(seed)
@@ -98,7 +96,7 @@ test "every deal can be printed" (edition: Weekday, seed: Int) {
 fn holds_if_let_go(take shift: Shift) -> Bool {
   held_before = shift.joins.size
   shift.release()
-  for _ in 0..spinner.brush_ticks + dancer.settling_ticks { _ = shift.tick() }
+  pass(edit shift, spinner.brush_ticks + dancer.settling_ticks)
   shift.joins.size == held_before + 1
 }
 
@@ -152,7 +150,7 @@ test "however the button is worked, the shift ends and its pages can be counted 
   var shift = edition.deal(seed)
   for wait in waits {
     if shift.is_held { shift.release() } else { shift.hold() }
-    for _ in 0..Int(wait) * 4 { _ = shift.tick() }
+    pass(edit shift, Int(wait) * 4)
   }
 
   old_hand.work_to_end(edit shift, 6000)
@@ -174,7 +172,7 @@ test "wherever a night is clocked off, its copies can be counted by hand" (
   var shift = Edition.sunday.deal(seed)
   for wait in waits {
     if shift.is_held { shift.release() } else { shift.hold() }
-    for _ in 0..wait { _ = shift.tick() }
+    pass(edit shift, wait)
   }
 
   for _ in 0..ticks % 8000 {

@@ -1,16 +1,9 @@
+import ./play { pass, pass_to_end }
 import ./web { Span }
 
 // The press takes 20 mm in a tick, so a roll at full pace turns once in 200 ticks.
 fn two_rolls(first: Roll = Roll { length: 50_000 }) -> Shift {
   Shift(20, [first, Roll { length: 20_000 }])
-}
-
-fn run(edit shift: Shift, ticks: Int) {
-  for _ in 0..ticks { _ = shift.tick() }
-}
-
-fn run_to_end(edit shift: Shift) {
-  while not shift.is_over() { _ = shift.tick() }
 }
 
 // Holds the button until the roll has this pace, and lets go when the patch is next at the brush.
@@ -24,9 +17,9 @@ fn join_at(edit shift: Shift, pace: Int) {
 
 test "a matched join holds, and costs only the stub and the pages that it's in" {
   var shift = two_rolls()
-  run(edit shift, 1000)
+  pass(edit shift, 1000)
   join_at(edit shift, full_pace)
-  run_to_end(edit shift)
+  pass_to_end(edit shift)
   expect shift.stage is :delivered
 
   // The spin-up took 789 ticks and the brush one, so 6400 + 1790 * 20 = 42,200 had been used.
@@ -39,7 +32,7 @@ test "a matched join holds, and costs only the stub and the pages that it's in" 
 test "a rough join holds, but smudges the pages after it" {
   var shift = two_rolls()
   join_at(edit shift, 9250)
-  run_to_end(edit shift)
+  pass_to_end(edit shift)
   expect shift.stage is :delivered
   expect 5 <= shift.paper.web.spoiled_pages() <= 7
 }
@@ -51,7 +44,7 @@ fn pages_smudged_by_join(pace: spinner.Pace, into_page: Int) -> Int {
   shift.spinner = Spinner { pace, angle: roll.full_turn - 1 }
   shift.hold()
   shift.release()
-  run_to_end(edit shift)
+  pass_to_end(edit shift)
   expect shift.stage is :delivered
   expect shift.paper.web.joins.map(place => place % page_length) == [into_page]
   shift.paper.web.pages.count(page => page == :smudged)
@@ -70,7 +63,7 @@ test "a join more than 2.5% too slow or too fast smudges pages, wherever it fall
 test "a roll that's too slow or too fast tears the web" {
   var shift = two_rolls()
   join_at(edit shift, each(3000, 8950, 11_500, 12_500))
-  run_to_end(edit shift)
+  pass_to_end(edit shift)
   expect shift.stage is :torn(_) and shift.joins.is_empty()
 }
 
@@ -78,7 +71,7 @@ fn after_joining(first: Roll, fresh: Roll, pace: spinner.Pace) -> Shift {
   var shift = Shift(20, [first, fresh])
   shift.spinner.pace = pace
   join_at(edit shift, pace)
-  run_to_end(edit shift)
+  pass_to_end(edit shift)
   shift
 }
 
@@ -111,27 +104,27 @@ test "a lopsided roll tugs at the sheet in ordinary running too" {
 test "a join that good paper would survive tears a creased layer" {
   var shift = two_rolls(first: Roll { length: 50_000, creases: [Span { from: 0, to: 40_000 }] })
   join_at(edit shift, 9250)
-  run_to_end(edit shift)
+  pass_to_end(edit shift)
   expect shift.stage is :torn(Join { is_creased: true, strength: 675, .. })
 }
 
 test "a brush that misses the patch joins nothing, and can be tried again" {
   var shift = two_rolls()
   shift.hold()
-  run(edit shift, 20)
+  pass(edit shift, 20)
   shift.release()
-  run(edit shift, brush_ticks - 1)
+  pass(edit shift, brush_ticks - 1)
   expect shift.tick() == :missed
   expect shift.paper.current == 0 and shift.paper.web.smudges.size == 1
   join_at(edit shift, full_pace)
-  run_to_end(edit shift)
+  pass_to_end(edit shift)
   expect shift.stage is :delivered
 }
 
 test "a patch that goes by with the brush up joins nothing, and the old roll runs out" {
   var shift = two_rolls()
   shift.hold()
-  run_to_end(edit shift)
+  pass_to_end(edit shift)
   expect shift.stage is :ran_out
 
   // The press holds 16 of the first roll's 125 pages, and the fresh roll is untouched.
@@ -144,7 +137,7 @@ test "letting go does nothing unless the button was held and a roll is ready" {
   shift.release()
   expect shift.stage is :ready
   join_at(edit shift, full_pace)
-  run(edit shift, settling_ticks)
+  pass(edit shift, settling_ticks)
   shift.hold()
   shift.release()
   expect shift.stage is :loading(0)
@@ -153,18 +146,18 @@ test "letting go does nothing unless the button was held and a roll is ready" {
 test "the next roll is ready 0.8 seconds after a join has held, and is standing still" {
   var shift = Shift(20, List.filled(3, Roll { length: 50_000 }))
   join_at(edit shift, full_pace)
-  run(edit shift, settling_ticks + 159)
+  pass(edit shift, settling_ticks + 159)
   expect shift.stage is :loading(_)
-  run(edit shift, 1)
+  pass(edit shift, 1)
   expect shift.stage is :ready and shift.spinner.pace == 0
 }
 
 test "a roll that's too fast keeps its speed under the brush, and slows down after a miss" {
   var shift = about_to_join(12_000, 500_000, 40_000)
   shift.release()
-  run(edit shift, brush_ticks)
+  pass(edit shift, brush_ticks)
   expect shift.stage is :ready and shift.spinner.pace == 12_000
-  run(edit shift, 200)
+  pass(edit shift, 200)
   expect shift.spinner.pace == 10_800
 }
 
@@ -212,7 +205,7 @@ test "the button doesn't light if the old roll would run out before the patch ar
   var shift = about_to_join(full_pace, 3_000_000, left)
   expect shift.is_safe_to_release() == is_lit
   shift.release()
-  run_to_end(edit shift)
+  pass_to_end(edit shift)
   expect shift.stage == ending
 }
 
@@ -242,7 +235,7 @@ fn stick_leaving(edit shift: Shift, stub: Size, pace: spinner.Pace = full_pace) 
 
 fn join_leaving(edit shift: Shift, stub: Size) {
   stick_leaving(edit shift, stub)
-  run(edit shift, settling_ticks - 1)
+  pass(edit shift, settling_ticks - 1)
   expect shift.tick() == :held
 }
 
@@ -267,7 +260,7 @@ test "a night's supply, speed and allowance change only once a join has held" {
 test "a daring join that tears earns nothing" {
   var shift = Shift.of_night(1)
   stick_leaving(edit shift, 1000, pace: 8000)
-  run_to_end(edit shift)
+  pass_to_end(edit shift)
   expect shift.stage is :torn(_) and standing(shift) == (100_000, 3600, 20)
 }
 
@@ -289,12 +282,12 @@ test "a roll is fetched by the waste that the desk shows, once the allowance has
 test "a miss can take a night over its allowance, and a daring join can bring it back" {
   var shift = Shift.of_night(1)
   join_leaving(edit shift, 19_200)
-  run(edit shift, 200)
+  pass(edit shift, 200)
   expect shift.paper.wasted() == 19_600 and not shift.is_over_allowance()
 
   shift.hold()
   shift.release()
-  run(edit shift, 500)
+  pass(edit shift, 500)
   expect shift.paper.wasted() == 20_400 and shift.is_over_allowance() and shift.stage is :ready
 
   join_leaving(edit shift, 400)
@@ -321,7 +314,7 @@ test "the join from roll 8 to roll 9 takes 740 N on smooth paper" (seed: Int) {
   expect shift.joins[7].strength == 740
 }
 
-fn run_until_left(edit shift: Shift, left: Int) {
+fn pass_until_left(edit shift: Shift, left: Int) {
   while shift.paper.left > left { _ = shift.tick() }
   expect shift.paper.left == left
 }
@@ -337,7 +330,7 @@ fn clocked_off(take shift: Shift) -> (Int?, Int, Int, Int, Int) {
 test "clocking off cuts what's in the press into pages, and wastes only a last part of one" {
   var shift = Shift.of_night(1)
   expect clocked_off(shift) == (16, 6400, 0, 93_600, 100_000)
-  run_until_left(edit shift, 23_800)
+  pass_until_left(edit shift, 23_800)
   expect shift.paper.web.copies == 49
   expect clocked_off(shift) == (65, 26_000, 200, 73_800, 100_000)
 }
@@ -345,7 +338,7 @@ test "clocking off cuts what's in the press into pages, and wastes only a last p
 test "clocking off leaves both rolls as remaining, once a join has fetched another" {
   var shift = Shift.of_night(1)
   join_leaving(edit shift, 3100)
-  run_until_left(edit shift, 20_600)
+  pass_until_left(edit shift, 20_600)
   expect shift.paper.web.copies == 173
   expect clocked_off(shift) == (189, 75_600, 3800, 70_600, 150_000)
 }
@@ -353,7 +346,7 @@ test "clocking off leaves both rolls as remaining, once a join has fetched anoth
 test "the last roll can be clocked off, even when only its tail is in the press" {
   var shift = Shift.of_night(1)
   join_leaving(edit shift, 27_400)
-  run_until_left(edit shift, 10_400)
+  pass_until_left(edit shift, 10_400)
   expect clocked_off(shift) == (154, 61_600, 28_000, 10_400, 100_000)
 
   while shift.paper.tail_gap < 3000 { _ = shift.tick() }
@@ -365,7 +358,7 @@ test "a join that's clocked off before it has settled doesn't hold, and its page
   (ticks, wasted) = each((0, 1700 + 300), (6, 1700 + 400 + 8), (239, 1700 + 800 + 202))
   var shift = Shift.of_night(1)
   stick_leaving(edit shift, 1700)
-  run(edit shift, ticks)
+  pass(edit shift, ticks)
   shift.clock_off()
   expect shift.stage is :clocked_off(some(Join { stub: 1700, .. })) and shift.joins.is_empty()
   expect shift.paper.wasted() == wasted and standing(shift) == (100_000, 3600, 20)
@@ -374,7 +367,7 @@ test "a join that's clocked off before it has settled doesn't hold, and its page
 
 test "neither a weekday nor a night that has ended can be clocked off" {
   var wreck = Shift.of_night(1)
-  run_to_end(edit wreck)
+  pass_to_end(edit wreck)
   for before in [two_rolls(), wreck] {
     var shift = copy before
     shift.clock_off()
