@@ -1,8 +1,8 @@
 // Clocking off from a night, as it's done on the page.
 import test_tabs { BrowserTab, css, wait }
 import ./helpers {
-  Reader, account, cue, lettered_at, open_on_touch_screen, records, start_edition, start_monday,
-  start_night, wait_exactly, wait_for_report,
+  Reader, account, cue, lettered_at, records, start_monday, start_night, wait_exactly,
+  wait_for_report,
 }
 import ./picture/ink { Lettering }
 
@@ -145,27 +145,4 @@ test "a Monday can only be given up" {
   tab = start_monday()
   tab.click("Pause")
   expect tab.texts(css(".paused button")) == ["Give up this shift"]
-}
-
-test "each way out of a shift shows whole on the narrowest phone, and can be tapped" {
-  set_time_limit(120s)
-  (title, button, best) =
-    each(("Night Run", "Clock off", "☆☆☆ best 25"), ("Parish Gazette", "Give up this shift", "☆☆☆"))
-  tab = start_edition(open_on_touch_screen(280, 568), title)
-  wait(1s)
-  tab.tap("Pause")
-  expect tab.texts(css(".paused button")) == [button]
-  expect not tab.overflows_horizontally(css("html, .paused button"))
-  (box, picture) = (tab.bounding_box(button), tab.bounding_box(css("canvas")))
-  expect box.x >= picture.x + 12.0 and box.x + box.width <= picture.x + picture.width - 12.0
-  expect tab.bounding_boxes(css(".paused :is(h2, button)")).count(it => it.overlaps(box)) == 1
-
-  // The press would have moved on if the finger had reached the picture.
-  tab.finger_down(button, box.width / 2.0, box.height / 2.0)
-  wait(200ms)
-  expect tab.is_visible("Press stopped")
-  tab.finger_up()
-  expect not tab.is_visible("Press stopped")
-  tab.reload()
-  expect records(tab) == List<Text>.filled(6, "☆☆☆") + [best]
 }

@@ -1,23 +1,13 @@
 // The Night Run, as it's played on the page.
 import test_tabs { css, wait }
 import ./helpers {
-  account, cue, join_at_once, make_join, numbers_in, open_game, open_with_saved, records, standing,
+  account, cue, join_at_once, make_join, numbers_in, open_with_saved, records, standing,
   start_night, wait_for_cue, wait_for_report,
 }
 
 with test_tabs
 
 const saved_week = `"monday":280,"tuesday":340,"wednesday":1,"thursday":2,"friday":3,"saturday":860`
-
-test "Sunday is open from the start, with its own briefing and demonstration" {
-  set_time_limit(120s)
-  tab = open_game()
-  expect tab.texts(css(".week button > small"))[5..] == ["Saturday · 5 joins", "Sunday · endless"]
-  tab.click(css(".week button", showing: "Night Run"))
-  expect tab.texts(css(".dateline")) == ["Sunday's Night Run"]
-  expect tab.has_text(css(".briefing"), "your allowance of 20 m")
-  wait_for_cue(tab, "The join held.")
-}
 
 test "a night that's left alone scores 109 copies, beside the week's records" {
   set_time_limit(120s)

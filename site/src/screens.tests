@@ -1,5 +1,5 @@
 // What a player has to read mustn't be cut off, whatever the size of the screen.
-import test_tabs { BrowserTab, css }
+import test_tabs { BrowserTab, css, wait }
 import ./helpers {
   join_at_once, open_at_size, open_with_saved, print_monday, start_monday, start_night_in,
   wait_for_cue,
@@ -29,6 +29,19 @@ test "the paper's account fits on a phone when its figures have grown" {
   print_monday(tab)
   tab.resize(320, 568)
   expect not tab.overflows_horizontally(css("html, dialog"))
+}
+
+test "the whole press is in view when a shift starts, on any screen" {
+  set_time_limit(120s)
+  (width, height) = each((320, 568), (390, 760), (844, 390), (768, 1024), (1024, 640), (1920, 1080))
+  tab = open_at_size(width, height)
+  expect not tab.overflows_horizontally(css("html"))
+  tab.click(css(".week button", showing: "Election Special"))
+  tab.click("Start the press")
+  wait(1s)
+  picture = tab.bounding_box(css("canvas"))
+  expect picture.y >= 0.0 and picture.y + picture.height <= F64(height)
+  expect not tab.overflows_horizontally(css("html"))
 }
 
 // These have both sides of each of the style sheet's breakpoints, upright and on their side.

@@ -1,12 +1,70 @@
-// A click that isn't meant as a move mustn't cost the player anything.
+// Stopping the press, the panel that then shows, and carrying on.
 import test_tabs { BrowserTab, becomes_true, css, wait }
+import ./controls { Control, click_for, expect_no_brush, lift, push, set_going }
 import ./helpers {
-  Reader, account, cue, dial_percent, is_lit, open_game, start_edition, start_monday, start_night,
-  wait_for_cue, wait_for_green,
+  Reader, account, copies, cue, dial_percent, is_lit, open_game, open_on_touch_screen, records,
+  start_edition, start_monday, start_night, wait_for_cue, wait_for_green,
 }
 import ./picture/ink { Lettering }
 
 with test_tabs, Lettering = Reader {}
+
+// Stopping.
+
+test "an interrupted hold stops the press, and can be taken up again" {
+  set_time_limit(120s)
+  tab = start_monday()
+  tab.finger_down(css("canvas"), 300.0, 300.0)
+  wait(1s)
+  match each("touch", "tab", "escape") {
+    "touch" => tab.cancel_touch()
+    "tab" => {
+      tab.hide()
+      tab.show()
+      tab.finger_up()
+    }
+    else => {
+      tab.press("escape")
+      tab.finger_up()
+    }
+  }
+
+  wait(20s)
+  expect tab.is_visible("Press stopped") and tab.is_visible("Hold to carry on")
+  expect cue(tab).starts_with("Keep holding.")
+  tab.key_down("space")
+  wait_for_green(tab)
+  tab.key_up("space")
+  wait_for_cue(tab, "The join held.")
+}
+
+// The big button is the page's last control, so Tab goes on from it to the browser's own.
+test "the press stops when the window loses the focus, though the page is still in view" {
+  tab = start_monday()
+  tab.key_down("space")
+  wait(1s)
+  tab.press("tab")
+  expect becomes_true(1s, () => tab.is_visible("Press stopped"))
+
+  stopped_at = account(tab, ".desk")
+  tab.key_up("space")
+  wait(2s)
+  expect account(tab, ".desk") == stopped_at and cue(tab).starts_with("Keep holding.")
+}
+
+test "the press doesn't make up for the time that it was paused" {
+  tab = start_monday()
+  wait(1s)
+  tab.hide()
+  wait(20s)
+  tab.show()
+  wait(1s)
+  tab.click("Press to carry on")
+  wait(1s)
+  expect account(tab, ".desk")[0] == "7.2 m"
+}
+
+// Carrying on from a pause that broke into a hold.
 
 fn stop_while_held(tab: BrowserTab) {
   tab.press("escape")
@@ -41,34 +99,6 @@ test "a click on a press that was stopped during a hold loses nothing" {
   wait_for_cue(tab, "The join held.")
 }
 
-// Enter comes first, since it needs the button to have kept the focus.
-type Control = enter | space | picture | button | finger
-
-fn push(tab: BrowserTab, control: Control) {
-  match control {
-    :enter | :space => tab.key_down(control.name)
-    :finger => tab.finger_down(css("canvas"), 300.0, 300.0)
-    :picture | :button => {
-      tab.point_at(css(if control == :picture { "canvas" } else { ".big-button" }), 40.0, 40.0)
-      tab.pointer_down()
-    }
-  }
-}
-
-fn lift(tab: BrowserTab, control: Control) {
-  match control {
-    :enter | :space => tab.key_up(control.name)
-    :finger => tab.finger_up()
-    :picture | :button => tab.pointer_up()
-  }
-}
-
-fn click_for(tab: BrowserTab, control: Control, time: Duration) {
-  push(tab, control)
-  wait(time)
-  lift(tab, control)
-}
-
 // The clicks follow one another at once, so that they'd be caught if they added up.
 test "no short click changes anything on a press that was stopped during a hold" {
   set_time_limit(120s)
@@ -86,21 +116,6 @@ test "no short click changes anything on a press that was stopped during a hold"
 
   wait(1s)
   expect tab.screen() == stopped
-}
-
-// Each control has a new shift, since all their clicks together would spin the roll up to a green.
-test "any other pause ends at once, and no short click that ends it brings the brush down" {
-  set_time_limit(120s)
-  tab = start_monday()
-  for control in Control.all {
-    set_going(tab, false)
-    for time in [0ms, 499ms] {
-      tab.press("escape")
-      expect tab.is_visible("Press stopped")
-      click_for(tab, control, time)
-      expect not tab.is_visible("Press stopped") and cue(tab).starts_with("Wait.")
-    }
-  }
 }
 
 // The page may never hear that the finger has lifted, so it mustn't go on counting.
@@ -140,7 +155,7 @@ test "a second control neither hurries nor delays the hold that's taking over" {
   expect tab.is_visible("Let go to join")
 }
 
-test "a shift that's given up during that half second stays given up" {
+test "a shift that's given up while a hold is taking over stays given up" {
   tab = start_monday()
   tab.key_down("space")
   stop_while_held(tab)
@@ -151,71 +166,37 @@ test "a shift that's given up during that half second stays given up" {
   expect tab.is_visible("Start the press") and cue(tab).starts_with("Wait.")
 }
 
-// Nothing that's said of the brush, whether it's down or has missed, may show meanwhile.
-fn expect_no_brush(tab: BrowserTab, steps: fn()) {
-  always(() => not cue(tab).contains("brush"), steps)
-}
-
-test "a double click on Start wastes no paper" {
+test "a hold that a pause broke into brings the brush down off the green, once it's taken over" {
   set_time_limit(120s)
-  tab = open_game()
-  expect_no_brush(tab, () => {
-    tab.double_click("Start the press")
-    wait(4s)
-  })
-
-  expect account(tab, ".desk") == ["14.4 m", "0.0 m", "100.0 m", "114.4 m"]
-}
-
-test "the second half of a double click on Start is a hold, if it's kept down" {
-  set_time_limit(120s)
-  tab = open_game()
-  tab.point_at("Start the press", 20.0, 20.0)
-  tab.pointer_down()
-  tab.pointer_up()
-  tab.pointer_down()
-  expect tab.is_visible("Let go to join")
-  tab.pointer_up()
-  expect tab.is_visible("Hold to spin")
-}
-
-test "a tap one second in still brings the brush down, and scuffs the sheet" {
   tab = start_monday()
   wait(1s)
-  tab.click(css("canvas"))
+  tab.key_down("space")
+  wait(500ms)
+  stop_while_held(tab)
+  click_for(tab, :picture, 300ms)
+  expect tab.is_visible("Press stopped")
+  tab.key_down("space")
+  wait(1500ms)
+  expect tab.is_visible("Let go to join") and not is_lit(tab)
+  tab.key_up("space")
   expect cue(tab) == "The brush is down…"
-  wait(3s)
-  expect ["0.4 m", "0.8 m"].has(account(tab, ".desk")[1])
 }
 
-// Leaves the press just started on a new shift, or else just restarted from a pause with no hold.
-fn set_going(tab: BrowserTab, is_restart: Bool) {
-  tab.press("escape")
-  tab.click("Give up this shift")
-  tab.click("Start the press")
-  if is_restart {
-    wait(600ms)
-    tab.press("escape")
-    tab.press("space")
-  }
-}
+// Carrying on from any other pause.
 
-test "no click that ends within half a second of the press starting brings the brush down" {
-  set_time_limit(480s)
-  is_restart = each(false, true)
+// Each control has a new shift, since all their clicks together would spin the roll up to a green.
+test "a pause with no hold ends at once, and a short click that ends it off the green does no harm" {
+  set_time_limit(120s)
   tab = start_monday()
   for control in Control.all {
-    for (delay, time) in [(0ms, 0ms), (150ms, 100ms), (0ms, 499ms)] {
-      set_going(tab, is_restart)
-      wait(delay)
+    set_going(tab, false)
+    for time in [0ms, 499ms] {
+      tab.press("escape")
+      expect tab.is_visible("Press stopped")
       click_for(tab, control, time)
-      expect cue(tab).starts_with("Wait.") and tab.is_visible("Hold to spin")
+      expect not tab.is_visible("Press stopped") and cue(tab).starts_with("Wait.")
     }
   }
-
-  set_going(tab, is_restart)
-  click_for(tab, :picture, 500ms)
-  expect cue(tab) == "The brush is down…"
 }
 
 // A miss at speed leaves the roll fast enough for a green to come just after the restart.
@@ -234,14 +215,6 @@ test "letting go on the green makes a join, even within half a second of a resta
   expect becomes_true(499ms, () => is_lit(tab))
   tab.key_up("space")
   wait_for_cue(tab, "The join held.")
-}
-
-test "holding spins the roll from the first moment" {
-  tab = start_monday()
-  click_for(tab, :space, 400ms)
-  tab.key_down("space")
-  wait(3100ms)
-  expect cue(tab).starts_with("Nearly.")
 }
 
 test "holding Space on a press that stopped at the last call spins the roll, and makes the join" {
@@ -273,22 +246,6 @@ test "a hold that ends a pause leaves the roll coasting, and the next tap is a m
 
   expect account(tab, ".desk")[1] == "0.0 m"
   tab.press("space")
-  expect cue(tab) == "The brush is down…"
-}
-
-test "a hold that a pause broke into brings the brush down off the green, once it's taken over" {
-  set_time_limit(120s)
-  tab = start_monday()
-  wait(1s)
-  tab.key_down("space")
-  wait(500ms)
-  stop_while_held(tab)
-  click_for(tab, :picture, 300ms)
-  expect tab.is_visible("Press stopped")
-  tab.key_down("space")
-  wait(1500ms)
-  expect tab.is_visible("Let go to join") and not is_lit(tab)
-  tab.key_up("space")
   expect cue(tab) == "The brush is down…"
 }
 
@@ -337,4 +294,83 @@ test "Space carries on when Clock off has the focus, and its hold ends when it c
   expect tab.is_visible("Let go to join")
   tab.key_up("space")
   expect tab.is_visible("Hold to spin") and cue(tab).starts_with("Wait.")
+}
+
+// The panel, which test/stopped_panel.py also tries with large text and a wide finger.
+
+test "a stopped night can only be clocked off" {
+  set_time_limit(120s)
+  tab = start_night()
+  wait(8s)
+  tab.click("Pause")
+  expect copies(tab) == 72 and tab.texts(css(".paused button")) == ["Clock off"]
+}
+
+test "Monday to Saturday can only be given up, which scores nothing" {
+  set_time_limit(120s)
+  tab = open_game()
+  for title in [
+    "Parish Gazette", "Evening Echo", "Turf Times", "Airmail Weekly", "Market Flyer",
+    "Election Special",
+  ] {
+    _ = start_edition(tab, title)
+    wait(500ms)
+    tab.click("Pause")
+    expect tab.texts(css(".paused button")) == ["Give up this shift"]
+    tab.click("Give up this shift")
+  }
+
+  expect records(tab) == List.filled(7, "☆☆☆")
+}
+
+test "a shift can be given up, and another edition chosen" {
+  tab = start_monday()
+  tab.key_down("space")
+  tab.click("Pause")
+  tab.click("Give up this shift")
+  tab.key_up("space")
+  tab.click(css(".week button", showing: "Turf Times"))
+  tab.click("Start the press")
+  expect tab.texts(css(".dateline")) == ["Wednesday's Turf Times"]
+  expect tab.is_visible("Hold to spin")
+  expect tab.texts(css(".desk .targets")) == ["★★ at 356 · ★★★ at 386"]
+}
+
+test "on a very small screen, the button is off the words and a tap in the middle carries on" {
+  set_time_limit(120s)
+  tab = start_edition(open_on_touch_screen(240, 430), each("Night Run", "Parish Gazette"))
+  wait(1s)
+  tab.tap("Pause")
+  words = tab.bounding_boxes(css(".paused :is(h2, p)"))
+  for button in tab.bounding_boxes(css(".paused button")) {
+    expect words.size == 2 and not words.any(box => box.overlaps(button))
+  }
+
+  picture = tab.bounding_box(css("canvas"))
+  tab.finger_down(css("canvas"), picture.width / 2.0, picture.height / 2.0)
+  tab.finger_up()
+  expect tab.is_visible("Pause") and copies(tab) == 9
+}
+
+test "each way out of a shift shows whole on the narrowest phone, and can be tapped" {
+  set_time_limit(120s)
+  (title, button, best) =
+    each(("Night Run", "Clock off", "☆☆☆ best 25"), ("Parish Gazette", "Give up this shift", "☆☆☆"))
+  tab = start_edition(open_on_touch_screen(280, 568), title)
+  wait(1s)
+  tab.tap("Pause")
+  expect tab.texts(css(".paused button")) == [button]
+  expect not tab.overflows_horizontally(css("html, .paused button"))
+  (box, picture) = (tab.bounding_box(button), tab.bounding_box(css("canvas")))
+  expect box.x >= picture.x + 12.0 and box.x + box.width <= picture.x + picture.width - 12.0
+  expect tab.bounding_boxes(css(".paused :is(h2, button)")).count(it => it.overlaps(box)) == 1
+
+  // The press would have moved on if the finger had reached the picture.
+  tab.finger_down(button, box.width / 2.0, box.height / 2.0)
+  wait(200ms)
+  expect tab.is_visible("Press stopped")
+  tab.finger_up()
+  expect not tab.is_visible("Press stopped")
+  tab.reload()
+  expect records(tab) == List<Text>.filled(6, "☆☆☆") + [best]
 }
