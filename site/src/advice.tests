@@ -1,34 +1,10 @@
-// A player who does as the page advises gets a join. These find the fair greens for themselves, by
-// holding the button until the old roll runs out and watching its light.
+// A player who does as the page advises gets a join.
 import random
-import ./helpers { watch }
 import ./rules/edition { Edition }
-import ./rules/flag { Flag }
-import ./rules/play { Weekday, pass, pass_to_end }
+import ./rules/flag
+import ./rules/play { Weekday, fair_greens, join_on_first_fair_green, pass, pass_to_end }
 import ./rules/shift { Shift }
-import ./run { Run }
 import ./words { cue }
-
-// It's lit from the first of these ticks until just before the second.
-data Green { from: Int, to: Int }
-
-// Each time that the button would be lit for a quarter of a second on end, with the patch at 97.5%
-// or faster, if it were held from now on.
-fn fair_greens(take shift: Shift) -> List<Green> {
-  fresh = copy shift.paper.fresh_roll() else return []
-  var greens = List<Green>(), from = 0, now = 0
-  shift.hold()
-  loop {
-    if not shift.is_safe_to_release() or shift.spinner.patch_pace(fresh) < 9750 {
-      if now - from >= 50 { greens.push(Green { from, to: now }) }
-      from = now + 1
-    }
-
-    if not shift.is_armed() { return greens }
-    _ = shift.tick()
-    now += 1
-  }
-}
 
 // Stops at the first tick with this cue. It has to last 32 ticks, since this looks that far ahead.
 fn pass_until_cue(edit shift: Shift, wanted: Str) {
@@ -43,16 +19,6 @@ fn pass_until_cue(edit shift: Shift, wanted: Str) {
   }
 
   pass(edit shift, 1)
-}
-
-fn join_on_first_fair_green(edit shift: Shift) {
-  green = fair_greens(shift).first() else panic("no fair green comes")
-  held_before = shift.joins.size
-  shift.hold()
-  pass(edit shift, green.from)
-  shift.release()
-  while shift.stage is :brushing(_) | :settling(_, _) { _ = shift.tick() }
-  expect shift.joins.size == held_before + 1
 }
 
 // Starts each hold this many ticks after "Hold now!" appears.
@@ -95,109 +61,6 @@ test "the last call ends just when no fair green would come, at every change of 
     expect cue(too_late) == "Too late to be sure. Hold, and take any green."
     expect fair_greens(too_late).is_empty()
     join_on_first_fair_green(edit shift)
-  }
-}
-
-fn stub_at_flag(run: Run) -> Int {
-  some(:join_here(stub)) = run.flag() else panic("the flag isn't green")
-  stub
-}
-
-// Lets go, and gives what the join leaves on the core. The flag mustn't move meanwhile.
-fn stub_on_letting_go(take run: Run) -> Int {
-  (shown, held_before) = (run.flag(), run.shift.joins.size)
-  run.release()
-  while run.shift.stage is :brushing(_) {
-    expect run.flag() == shown
-    watch(edit run, 1)
-  }
-
-  while run.shift.stage is :settling(_, _) { watch(edit run, 1) }
-  expect run.shift.joins.size == held_before + 1
-  run.shift.joins[held_before].stub
-}
-
-fn red_flag(take shift: Shift) -> Flag {
-  while shift.is_armed() {
-    if shift.signal() == :fast { return :too_fast }
-    _ = shift.tick()
-  }
-
-  :too_late
-}
-
-// Holds until the old roll runs out, and tries letting go at every tick of every fair green.
-fn expect_flag_is_true(take run: Run) {
-  before_holding = run.flag()
-  run.hold()
-  expect run.flag() == before_holding
-
-  var now = 0
-  for green in fair_greens(run.shift) {
-    stub = stub_at_flag(run)
-    while now < green.to {
-      expect stub_at_flag(run) == stub
-      if now >= green.from { expect (stub_on_letting_go(copy run) - stub).abs() <= 300 }
-      watch(edit run, 1)
-      now += 1
-    }
-  }
-
-  red = red_flag(run.shift)
-  while run.shift.is_armed() {
-    expect run.flag() == red
-    watch(edit run, 1)
-  }
-
-  expect run.flag() is none
-}
-
-test "the flag marks each fair green in turn, and then says why there are no more" (
-  edition: Edition,
-  seed: Int,
-) {
-  set_time_limit(120s)
-  var run = Run(edition, seed), rng = random.new(seed)
-  watch(edit run, rng.below(1400))
-  expect_flag_is_true(run)
-}
-
-// The hold may start with the brush still down, or with the roll coasting at any speed.
-test "that's so after a miss too" (edition: Edition, seed: Int) {
-  set_time_limit(120s)
-  var run = Run(edition, seed), rng = random.new(seed)
-  run.hold()
-  watch(edit run, rng.below(1300))
-  while run.shift.reach() is some(reach) and run.shift.spinner.is_patch_in(reach) {
-    watch(edit run, 1)
-  }
-
-  run.release()
-  watch(edit run, rng.below(300))
-  expect_flag_is_true(run)
-}
-
-test "the flag stays where it was while the brush is down on a green that isn't fair" {
-  var run = Run(:monday, 1)
-  run.hold()
-  while not run.shift.is_safe_to_release() { watch(edit run, 1) }
-  expect stub_on_letting_go(run) > stub_at_flag(run) + 3000
-}
-
-test "holding when Saturday's flag is 3.0 m from the core leaves from 2.7 to 3.3 m on it" (
-  seed: Int,
-) {
-  set_time_limit(120s)
-  var run = Run(:saturday, seed)
-  watch(edit run, (stub_at_flag(run) - 3000) / run.shift.stride)
-  expect words.meters(stub_at_flag(run)) == "3.0 m"
-
-  green = fair_greens(run.shift)[0]
-  run.hold()
-  watch(edit run, green.from)
-  for _ in green.from..green.to {
-    expect 2700 <= stub_on_letting_go(copy run) <= 3300
-    watch(edit run, 1)
   }
 }
 

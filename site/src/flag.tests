@@ -1,5 +1,4 @@
-// advice.tests checks the flag's forecast. These read back the flag that the page draws, and the
-// cue that goes with it.
+// These read back the flag that the page draws. rules/flag.tests checks its forecast.
 import test_tabs { becomes_true, wait }
 import ./helpers {
   Reader, account, cue, is_lit, join_at_once, lettered_at, open_game, standing, start_edition,
