@@ -156,6 +156,13 @@ pub fn dial_percent() -> Int {
   lettered_at(368.0, 166.0).strip_suffix("%")?.to_int() else panic("the dial has no speed")
 }
 
+// The flag's words, and the place of its pole, which is 52 pixels to their right.
+pub fn drawn_flag() -> (Text, F64) {
+  latest = Lettering.write.calls.last_where(call => call.args.place.y == 26.0)
+    else panic("no flag has been drawn")
+  (latest.args.text, latest.args.place.x + 52.0)
+}
+
 pub fn watch(edit run: Run, ticks: Int) {
   for _ in 0..ticks { _ = run.advance(0.005) }
 }

@@ -1,8 +1,8 @@
 // The canvas, and the words that lie over it.
 import browser
+import ./cues
 import ./game
 import ./picture/scene
-import ./words
 
 // More pixels than this to a CSS pixel would cost frames, and look no sharper.
 const sharpest = 2.0
@@ -57,7 +57,7 @@ pub view Stage() {
       ></canvas>
     </Holdable>
     <p class="cue" role="status" aria-live={if game.phase == :menu { "off" } else { "polite" }}>
-      <span>{words.cue(game.run.shift)}</span>
+      <span>{cues.words_for(game.run.shift)}</span>
     </p>
     if game.phase == :paused {
       <div class="paused">
