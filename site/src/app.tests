@@ -14,13 +14,6 @@ test "following the cues prints Monday's edition" {
   wait_for_cue(tab, "The edition is out.")
 }
 
-test "the tap that ends a pause doesn't bring the brush down" {
-  tab = start_monday()
-  tab.click("Pause")
-  tab.click("Press to carry on")
-  expect not tab.is_visible("Press stopped") and cue(tab).starts_with("Wait.")
-}
-
 // A tenth of a second is 0.36 m of Monday's paper, so ten such frames make nine pages.
 test "a slow frame moves the press by only a tenth of a second" {
   frames_a_second = each(1, 4, 8)

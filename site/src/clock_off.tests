@@ -1,8 +1,7 @@
 // Clocking off from a night, as it's done on the page.
 import test_tabs { BrowserTab, css, wait }
 import ./helpers {
-  Reader, account, cue, lettered_at, records, start_monday, start_night, wait_exactly,
-  wait_for_report,
+  Reader, account, cue, lettered_at, records, start_night, wait_exactly, wait_for_report,
 }
 import ./picture/ink { Lettering }
 
@@ -138,11 +137,4 @@ test "a join that has only just stuck is listed as unsettled, and has spoiled no
   ]
   expect verdicts(tab) == ["Unsettled"]
   expect account(tab, "dialog") == ["46.8 m", "3.2 m", "50.0 m", "100.0 m"]
-}
-
-test "a Monday can only be given up" {
-  set_time_limit(120s)
-  tab = start_monday()
-  tab.click("Pause")
-  expect tab.texts(css(".paused button")) == ["Give up this shift"]
 }

@@ -34,7 +34,7 @@ test "the pages with a join in them go on the bin's counter, and on no other" {
 }
 
 // Each of these scuffs lies across two pages, and 58 have been cut after 6.5 seconds.
-test "so do the pages that a brush has scuffed" {
+test "the pages that a brush has scuffed go on the bin's counter, and on no other" {
   set_time_limit(120s)
   tab = start_monday()
   wait(200ms)

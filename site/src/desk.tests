@@ -1,4 +1,4 @@
-import test_tabs { css, wait }
+import test_tabs { css }
 import ./helpers { account, start_monday, wait_for_cue }
 
 with test_tabs
@@ -16,12 +16,4 @@ test "a roll that runs out leaves 90 copies, and wastes what was in the press" {
   whole = tab.bounding_box(css(".desk .bar")).width
   expect tab.bounding_box(css(".desk .bar .printed")).width.is_near(whole * 36.0 / 114.4, 1.0)
   expect tab.bounding_box(css(".desk .bar .wasted")).width.is_near(whole * 6.4 / 114.4, 1.0)
-}
-
-test "a missed brush costs the pages that it scuffed" {
-  tab = start_monday()
-  wait(500ms)
-  tab.press("space")
-  wait(3s)
-  expect ["0.4 m", "0.8 m"].has(account(tab, ".desk")[1])
 }

@@ -45,7 +45,7 @@ test "a muted page starts no sound, and its motor is silent" {
   expect sounds().is_empty() and motor_levels().all(level => level == 0.0)
 }
 
-test "without Mute, the same play has the folder's beat, the miss, the join and the motor" {
+test "a page that isn't muted plays the folder's beat, the miss, the join and the motor" {
   set_time_limit(120s)
   play_a_miss_and_a_join(open_game())
   heard = sounds()

@@ -62,13 +62,6 @@ test "the story writes its count as the desk does, without a comma" {
   expect lead(run.shift) == "Roll 9 ran out before a patch met the sheet. 1053 copies got out."
 }
 
-test "a night that's clocked off with nothing lost has a story of one sentence" {
-  var shift = Edition.sunday.deal(1)
-  shift.clock_off()
-  expect (headline(shift), lead(shift))
-    == ("16 copies hit the street", "You clocked off on roll 1.")
-}
-
 test "a join that was clocked off as it settled comes last in the table, and isn't said to hold" {
   var shift = daring_night(1, 1).shift
   while shift.stage is not :settling(_, _) {

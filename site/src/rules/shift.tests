@@ -189,13 +189,17 @@ test "the patch sticks just when it's in reach" (pace: spinner.Pace, angle: Angl
   expect_reach_is_true(pace, angle)
 }
 
-test "that's so at both ends of the reach" {
+test "the patch sticks just when it's in reach, at both ends of the reach" {
   expect_reach_is_true(full_pace, each(179_999, 180_000, 199_999, 2_399_999, 2_400_000))
 }
 
 type LastMeters = Int where 0 <= it <= 2000
 
-test "that's so on the last of the old roll" (pace: spinner.Pace, angle: Angle, left: LastMeters) {
+test "the patch sticks just when it's in reach, on the last of the old roll" (
+  pace: spinner.Pace,
+  angle: Angle,
+  left: LastMeters,
+) {
   expect_reach_is_true(pace, angle, left: left)
 }
 
