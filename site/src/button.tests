@@ -1,7 +1,9 @@
 // The keys and pointers that work the button while the press runs. pause.tests has the rest.
 import test_tabs { css, wait }
 import ./controls { Control, click_for, expect_no_brush, set_going }
-import ./helpers { account, cue, make_join, open_game, start_monday, wait_for_cue, wait_for_green }
+import ./helpers {
+  account, cue, make_join, open_game, start_monday, wait_for_cue, wait_for_green, wait_for_report,
+}
 
 with test_tabs
 
@@ -111,4 +113,22 @@ test "no click that ends within half a second of the press starting brings the b
   set_going(tab, is_restart)
   click_for(tab, :picture, 500ms)
   expect cue(tab) == "The brush is down…"
+}
+
+test "a hold on the last roll changes neither the button, the cue nor the count" {
+  set_time_limit(120s)
+  tab = start_monday()
+  for _ in 0..2 { make_join(tab) }
+  wait_for_cue(tab, "That was the last join.")
+  is_held = each(false, true)
+  always(
+    () => tab.is_visible("Hands off") and cue(tab) == "That was the last join. Let it run!",
+    () => {
+      if is_held { click_for(tab, :space, 300ms) }
+      wait(500ms)
+    },
+  )
+
+  wait_for_report(tab)
+  expect tab.texts(css("dialog h2")) == ["253 copies hit the street"]
 }

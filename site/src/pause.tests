@@ -249,6 +249,38 @@ test "a hold that ends a pause leaves the roll coasting, and the next tap is a m
   expect cue(tab) == "The brush is down…"
 }
 
+// The first hold ends a pause too, so it leaves the roll coasting down from 106%.
+fn pause_while_coasting(coasted: Duration) -> BrowserTab {
+  tab = start_edition(open_game(), "Parish Gazette")
+  wait(1s)
+  tab.press("escape")
+  click_for(tab, :space, 5s)
+  expect_no_brush(tab, () => wait(coasted))
+  tab.press("escape")
+  tab
+}
+
+test "a tap that ends a pause makes a join, if a coasting roll is on the green" {
+  set_time_limit(120s)
+  tab = pause_while_coasting(700ms)
+  expect dial_percent() == 98
+  tab.press("space")
+  expect cue(tab) == "The brush is down…"
+  wait_for_cue(tab, "The join held.")
+}
+
+test "a tap that ends a pause wastes nothing, if a coasting roll's patch is out of reach" {
+  set_time_limit(120s)
+  tab = pause_while_coasting(300ms)
+  expect dial_percent() == 103
+  expect_no_brush(tab, () => {
+    tab.press("space")
+    wait(2s)
+  })
+
+  expect account(tab, ".desk")[1] == "0.0 m"
+}
+
 // What can happen to a hold on its way, after which it's still the same hold.
 type Handover = kept | to_another_control | through_a_pause
 

@@ -1,7 +1,7 @@
 import test_tabs { css, wait }
 import ./helpers {
   numbers_in, open_game, open_with_saved, print_monday, records, start_edition, start_monday,
-  wait_for_cue, wait_for_report,
+  start_night_in, wait_for_cue, wait_for_report,
 }
 
 with test_tabs
@@ -34,6 +34,15 @@ test "a better shift takes the record, and keeps what another tab has saved mean
   expect tab.is_visible("A new record, up from 200!")
   tab.reload()
   expect records(tab)[..3] == ["★★☆ best {copies}", "★★☆ best 340", "☆☆☆"]
+}
+
+test "a night that ties the record says so" {
+  set_time_limit(120s)
+  tab = start_night_in(open_with_saved(`{"best":{"sunday":109}}`))
+  wait_for_report(tab)
+  expect tab.texts(css(".lead"))
+    == ["Roll 1 ran out before a patch met the sheet. 109 copies got out."]
+  expect tab.is_visible("That equals your record.")
 }
 
 test "neither a demonstration nor a wreck sets a record" {

@@ -1,5 +1,7 @@
 import test_tabs { BrowserTab, wait }
-import ./helpers { make_join, open_game, scuff, start_monday, wait_for_cue }
+import ./helpers {
+  cue, make_join, open_game, scuff, start_monday, start_night, wait_for_cue, wait_for_report,
+}
 
 // This takes the sounds in place of playing them.
 data Listener {}
@@ -23,6 +25,8 @@ with test_tabs, Speaker = Listener {}
 const beat = (0.07, 0.12)
 const miss = (0.15, 0.15)
 const join = (0.25, 0.5)
+const long_hiss = (2.0, 0.4)
+const note_of_a_tune = (0.5, 0.15)
 
 fn sounds() -> List<(F64, F64)> {
   Speaker.play.calls.map(call => (call.args.seconds, call.args.loudness))
@@ -63,4 +67,38 @@ test "Mute silences a motor that's already running" {
   started = sounds().size
   wait(500ms)
   expect motor_levels().last() == 0.0 and sounds().size == started
+}
+
+test "a pause silences the motor, and no sound starts while the press is stopped" {
+  tab = start_monday()
+  tab.key_down("space")
+  wait(1s)
+  expect motor_levels().last() is some(level) and level > 0.0
+  started = sounds().size
+  tab.press("escape")
+  expect motor_levels().last() == 0.0
+  wait(3s)
+  expect motor_levels().last() == 0.0 and sounds().size == started
+}
+
+fn sounds_besides_the_beat() -> List<(F64, F64)> { sounds().filter(it => it != beat) }
+
+test "a Monday that's left alone has one long hiss, as the roll runs out" {
+  set_time_limit(120s)
+  tab = start_monday()
+  wait(9900ms)
+  expect sounds_besides_the_beat().is_empty()
+  wait(200ms)
+  expect cue(tab) == "The old roll has run out!" and sounds_besides_the_beat() == [long_hiss]
+  wait_for_report(tab)
+  expect sounds_besides_the_beat() == [long_hiss]
+}
+
+test "a night that's clocked off has a tune of four notes, and no hiss" {
+  tab = start_night()
+  wait(1s)
+  tab.click("Pause")
+  tab.click("Clock off")
+  wait_for_report(tab)
+  expect sounds_besides_the_beat() == List.filled(4, note_of_a_tune)
 }

@@ -1,8 +1,8 @@
-// The stamp that says how a night's join went.
+// The stamp that says how a join went.
 import test_tabs { BrowserTab, css, wait }
 import ./helpers {
-  Reader, color, join_at_once, open_at_size, standing, start_night, start_night_in, wait_for_cue,
-  wait_for_report,
+  Reader, color, join_at_once, open_at_size, open_game, standing, start_edition, start_night,
+  start_night_in, wait_for_cue, wait_for_report,
 }
 import ./picture/ink { Lettering }
 
@@ -21,6 +21,22 @@ fn join_daringly(tab: BrowserTab) {
   join_at_once(tab)
 }
 
+test "a weekday's stamp comes while the join settles, earns nothing, and has gone by 2.7 s" {
+  set_time_limit(120s)
+  tab = start_edition(open_game(), "Parish Gazette")
+  join_daringly(tab)
+  wait_for_cue(tab, "Stuck!")
+  seen = [400ms, 300ms, 1700ms, 300ms].map(time => {
+    wait(time)
+    stamp()
+  })
+
+  wait_for_report(tab)
+  stub = tab.texts(css("dialog tbody td"))[3]
+  shown: List<Text> = ["MASTERLY", "{stub} left on the core"]
+  expect seen == [[], shown, shown, []]
+}
+
 fn expect_stamp_for_two_seconds() {
   shown = stamp()
   wait(1900ms)
@@ -29,7 +45,7 @@ fn expect_stamp_for_two_seconds() {
   expect stamp().is_empty()
 }
 
-test "a daring join's stamp comes once it has held, and has the meter that it earned" {
+test "in a night, a daring join's stamp comes once it has held, and has the meter that it earned" {
   set_time_limit(120s)
   tab = start_night()
   join_daringly(tab)
@@ -47,7 +63,7 @@ test "a daring join's stamp comes once it has held, and has the meter that it ea
   expect (verdict, stub) == (row[4].upper_ascii(), "{row[3]} left on the core")
 }
 
-test "the last join's stamp isn't hurried by the last roll, nor used up by a pause" {
+test "a night's last stamp isn't hurried by the last roll, nor used up by a pause" {
   set_time_limit(120s)
   tab = start_night()
   join_at_once(tab)
@@ -60,7 +76,7 @@ test "the last join's stamp isn't hurried by the last roll, nor used up by a pau
 }
 
 // The strip's panel ends at a height of 78, the dial's rim starts at 307, and the rolls at 203.
-test "the stamp keeps clear of the strip, the dial and the rolls, on a phone too" {
+test "a night's stamp keeps clear of the strip, the dial and the rolls, on a phone too" {
   set_time_limit(120s)
   (width, height) = each((1280, 800), (390, 664))
   tab = start_night_in(open_at_size(width, height))
