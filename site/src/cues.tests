@@ -13,6 +13,42 @@ import ./rules/roll { Roll }
 import ./rules/spinner { patch_angle }
 import ./rules/web { Span }
 
+// The claims say which cue is chosen, and these two say what each cue shows.
+test "each cue has its words" {
+  expect Cue.all.map(chosen => "{chosen.name}: {chosen.words}") == [
+    "too_late: Too late to be sure. Hold, and take any green.",
+    "hold_now: Hold now!",
+    "wait: Wait. What's left on the old roll will be wasted.",
+    "let_it_slow: Let the roll slow to 100%, then hold again.",
+    "no_fair_green: Too late to be sure. Hold, and take any green.",
+    "hold_or_wait: Hold to spin up the fresh roll, or wait if you dare.",
+    "keep_holding: Keep holding. The fresh roll is still too slow.",
+    "nearly: Nearly. A join would hold now, but it would smudge pages.",
+    "let_go_slow: Running slow. Let go on the green, though it will smudge.",
+    "let_go: Let go while the pink patch is in the green arc.",
+    "let_go_fast: Running fast. Let go on the green, though it will smudge.",
+    "too_fast: Too fast! To slow down, let go just after the patch passes.",
+    "brush_down: The brush is down…",
+    "stuck: Stuck! Can the spring take it?",
+    "join_held: The join held. Here comes the next roll.",
+    "over_allowance: Over the allowance. This is the last roll.",
+    "let_it_run: That was the last join. Let it run!",
+    "edition_out: The edition is out.",
+    "torn: The sheet has torn!",
+    "ran_out: The old roll has run out!",
+  ]
+}
+
+test "a miss changes the words of four cues, and of no other" {
+  changed = Cue.all.filter(chosen => words_after_miss(chosen) != chosen.words)
+  expect changed.map(chosen => "{chosen.name}: {words_after_miss(chosen)}") == [
+    "wait: Missed. Wait. What's left on the old roll will be wasted.",
+    "let_it_slow: Missed. Let the roll slow to 100%, then hold again.",
+    "no_fair_green: The brush missed the patch. Hold again.",
+    "hold_or_wait: The brush missed the patch. Hold again.",
+  ]
+}
+
 // On rolls that are made for the purpose.
 
 // This paper's safe band is from 90% to 114.28%.
@@ -305,6 +341,13 @@ test "until the last call, the cue says to wait just while a hold would waste mo
       _ => "Hold to spin up the fresh roll, or wait if you dare."
     }
   }
+}
+
+test "it's too late to be sure under TOO FAST, once the roll has coasted to just under 100%" {
+  shift = moments(coasting(:saturday, 316, false))[11]
+  expect flag.foresee(shift) == :too_fast and patch_pace(shift) == 9910
+  expect words_for(shift) == "Too late to be sure. Hold, and take any green."
+  expect fair_greens(shift).is_empty()
 }
 
 test "however late a hold starts, a slow green is passed up just when a fair one is coming" (
