@@ -20,14 +20,14 @@ fn key_down(event: KeyEvent) {
   if event.key == "Escape" { game.pause() }
   if event.key == " " {
     event.prevent_default()
-    if not event.repeat { game.press(event.key) }
+    if not event.repeat { game.button_down(event.key) }
   }
 }
 
 fn key_up(event: KeyEvent) {
   // Some browsers would otherwise click whichever button has the focus.
   if event.key == " " and game.is_on_shift { event.prevent_default() }
-  game.let_go(event.key)
+  game.button_up(event.key)
 }
 
 view Page() {

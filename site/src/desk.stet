@@ -76,7 +76,7 @@ view BigButton() {
     class.idle={@is_idle}
     class.lit={@is_held and game.run.shift.is_safe_to_release()}
     autofocus
-    on.keydown.enter={if not event.repeat { game.press(event.key) }}
+    on.keydown.enter={if not event.repeat { game.button_down(event.key) }}
   >
     {@label}
   </button>

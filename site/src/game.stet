@@ -1,4 +1,5 @@
-// The state of the page: which edition is on the press, and who is holding the button.
+// The state of the page: which edition is on the press, and whether it's running.
+import ./button { Button }
 import ./records
 import ./rules/edition { Edition }
 import ./run { Run }
@@ -9,8 +10,8 @@ pub type Phase = menu | playing | paused | report
 // A slow frame is cut short to this, so that the press never leaps ahead of the player.
 const longest_frame = 0.1
 
-// A click, or a double click, is taken to be over within this time.
-const longest_click = 500ms
+// It takes this long to take over a hold that a pause broke into, so that no click can end it.
+const take_over_time = 500ms
 
 // The end of a shift is left on show for this long, before the report or the next demonstration.
 const closing_seconds = 2.5
@@ -21,20 +22,13 @@ pub var run = demo_of(records.first_unscored() else :sunday)
 // The edition's record as it stood before this shift was entered.
 pub var best_before: Int? = none
 
-// The keys and pointers that are down. The button is let go when the last of them is.
-var holders = Set<Text>()
-
-// Whether the latest hold began by ending a pause. It's the same hold if it's taken over later.
-var did_hold_end_pause = false
-
-// When the press last started, or restarted from a pause that had no hold.
-var started_at = Clock.monotonic()
+var button = Button(Clock.monotonic())
 
 pub live is_on_shift = @phase is :playing | :paused
 pub live is_running = @phase == :playing and not @run.shift.is_over()
 
 // Whether the button is down, to take over a hold that a pause broke into.
-pub live is_taking_over = @phase == :paused and not @holders.is_empty()
+pub live is_taking_over = @phase == :paused and @button.is_down()
 
 pub live can_clock_off = @phase == :paused and @run.shift.can_clock_off()
 
@@ -49,17 +43,12 @@ pub fn show_menu(edition: Edition) {
 
 pub fn start(edition: Edition) {
   @run = Run(edition, new_seed())
-  @holders = Set<Text>()
   sound.switch_on()
-  set_going()
+  @button = Button(Clock.monotonic())
+  @phase = :playing
 
   // On a small screen, the player may have scrolled down to reach the button.
   Window.scroll_into_view("masthead")
-}
-
-fn set_going() {
-  @phase = :playing
-  @started_at = Clock.monotonic()
 }
 
 pub fn advance(frame_seconds: F64) {
@@ -89,40 +78,44 @@ fn enter_result() {
   if @run.shift.score() is some(score) { records.enter(@run.edition, score) }
 }
 
-pub fn press(holder: Str) {
+// A key or a pointer has come down on the button.
+pub fn button_down(holder: Str) {
   if not (@is_running or @phase == :paused) { return }
-  @holders.add(holder)
+  @button.add_holder(holder)
+  match (@phase, @run.shift.is_held) {
+    (:paused, false) => end_pause_with_hold()
+    // A pause broke into this hold. `take_over_hold` carries on with it, if the button stays down.
+    (:paused, true) => {}
+    (_, false) => @run.hold()
+    // The holder joins the hold that's under way.
+    (_, true) => {}
+  }
+}
 
-  // This press joins the hold that's under way, or takes over one that a pause broke into.
-  if @run.shift.is_held { return }
-
-  @did_hold_end_pause = @phase == :paused
-  if @did_hold_end_pause { set_going() }
+fn end_pause_with_hold() {
+  @phase = :playing
+  @button.end_pause(Clock.monotonic())
   @run.hold()
 }
 
-// This goes by the clock, since the time between two frames may have begun before the press did.
+// This goes by the clock, since the time between two frames may have begun before the hold did.
 task take_over_hold {
   run while @is_taking_over
 
-  await sleep(longest_click)
+  await sleep(take_over_time)
   @phase = :playing
 }
 
-pub fn let_go(holder: Str) {
-  if not @holders.has(holder) { return }
-  @holders.swap_remove(holder)
-  if not @holders.is_empty() or @phase != :playing { return }
-
-  // The player may only have meant to start the press, with one click or with a double click.
-  @run.release(is_wary: @did_hold_end_pause or Clock.monotonic() - @started_at < longest_click)
+pub fn button_up(holder: Str) {
+  release = @button.lift(holder, @phase == :playing, Clock.monotonic()) else return
+  @run.release(is_wary: release == :wary)
 }
 
 // A hold that's interrupted mustn't bring the brush down, so the shift waits just as it is.
 pub fn pause() {
   if not (@is_running or @is_taking_over) { return }
   @phase = :paused
-  @holders = Set<Text>()
+  @button.forget_holders()
   sound.stop_motor()
 }
 
@@ -132,6 +125,8 @@ pub fn clock_off() {
   @run.clock_off()
   enter_result()
   sound.play(:ended, @run.shift)
+
+  // Time stands still in a pause, and it has to pass for the ending to show and the report to open.
   @phase = :playing
 }
 

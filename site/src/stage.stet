@@ -30,15 +30,17 @@ fn fit(canvas: HTMLCanvasElement) {
 // Something that works the press while it's held down.
 pub view Holdable(children: view(), ...div) {
   <div
-    on.pointerdown={if event.button == 0 { game.press("pointer {event.id}") }}
+    on.pointerdown={if event.button == 0 { game.button_down("pointer {event.id}") }}
     // Listening for moves makes the element follow a pointer that slides off it.
     on.pointermove={}
-    on.pointerup={game.let_go("pointer {event.id}")}
+    on.pointerup={game.button_up("pointer {event.id}")}
     on.pointercancel={game.pause()}
     on.contextmenu={if game.is_on_shift { event.prevent_default() }}
     // Without this, a phone would move a tap on the picture to a nearby button that ends the shift.
     on.click={}
+    // Whatever hears clicks needs a role. This isn't a control, as keys have Space and the button.
     role="presentation"
+    // A double click on Start may end here, as a hold. Without this, Stet takes that for a slip.
     data-allow-double-press=""
     class.holdable={game.is_on_shift}
     ...
