@@ -21,8 +21,8 @@ pub type Run {
   spare_ticks: F64 = 0.0,
   // This goes from 0 when the brush is up to 1 when it's down.
   pub readonly brush_travel: F64 = 0.0,
-  // The ticks since the last patch stuck, which stop when the press does. It's large if none has.
-  pub readonly ticks_since_join: F64 = 1e6,
+  // The ticks since the last patch stuck, if any has. They stop when the press does.
+  pub readonly ticks_since_join: F64? = none,
   // This is the player's time, so it doesn't go faster on the last roll.
   pub readonly seconds_since_held: F64 = 0.0,
   pub readonly seconds_since_end: F64 = 0.0,
@@ -44,9 +44,10 @@ pub fn Run.hold(edit self) {
 }
 
 pub fn Run.release(edit self, is_wary: Bool = false) {
-  @pinned_flag = @flag()
+  // This is read first, since there's no forecast once the brush is down with the patch in reach.
+  shown = @flag()
   if is_wary { @shift.release_warily() } else { @shift.release() }
-  @pin_flag()
+  @pinned_flag = if flag.is_pinned(@shift) { shown } else { none }
 }
 
 pub fn Run.clock_off(edit self) {
@@ -71,7 +72,7 @@ pub fn Run.advance(edit self, seconds: F64) -> List<Event> {
 
 fn Run.tick(edit self) -> Event? {
   if @is_demo { old_hand.work(edit @shift, old_hand_margin) }
-  if not @shift.is_over() { @ticks_since_join += 1.0 }
+  if not @shift.is_over() and edit @ticks_since_join is some(ticks) { ticks += 1.0 }
   event = @shift.tick()
   @pin_flag()
   if event == :stuck { @ticks_since_join = 0.0 }

@@ -25,7 +25,7 @@ test "the last roll goes by three times as fast, and no other part of a shift do
 
 test "the time since a join runs on evenly as a night's press speeds up" {
   var run = Run(:sunday, 1, is_demo: true)
-  while not run.advance(0.005).has(:stuck) {}
+  while not run.advance(0.005).has(:stuck) { expect run.ticks_since_join is none }
   for ticks in 0..400 {
     expect run.ticks_since_join == F64(ticks)
     _ = run.advance(0.005)

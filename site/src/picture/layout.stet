@@ -33,9 +33,15 @@ pub fn Reel.wheel(self) -> Wheel {
 
 pub fn in_turns(angle: Int) -> F64 { F64(angle) / F64(full_turn) }
 
+// How far a movement has got that's made between these ticks after each join. A shift starts with
+// everything in place.
+fn changeover(run: Run, from: F64, to: F64) -> F64 {
+  if run.ticks_since_join is some(ticks) { ease(ticks, from, to) } else { 1.0 }
+}
+
 // After a join the turret turns over, and carries the fresh roll round to the running place.
 pub fn arm_end(run: Run, side: F64) -> Point {
-  turned = ease(run.ticks_since_join, 100.0, 300.0) / 2.0
+  turned = changeover(run, 100.0, 300.0) / 2.0
   pivot.toward(fresh_arm_turns + turned, side * arm_length)
 }
 
@@ -53,7 +59,7 @@ pub fn running_reel(run: Run) -> Reel {
 pub fn fresh_reel(run: Run) -> Reel? {
   if run.shift.stage is :settling(_, _) | :torn(_) { return none }
   fresh = try run.shift.paper.fresh_roll()
-  drop = 300.0 * (1.0 - ease(run.ticks_since_join, 260.0, 400.0))
+  drop = 300.0 * (1.0 - changeover(run, 260.0, 400.0))
   Reel {
     roll: fresh,
     left: fresh.length,

@@ -15,7 +15,7 @@ fn latest_join(run: Run) -> Join? {
 
 pub fn falling_stub(run: Run) -> Reel? {
   join = try latest_join(run)
-  ticks = run.ticks_since_join + 200.0 * run.seconds_since_end
+  ticks = (try run.ticks_since_join) + 200.0 * run.seconds_since_end
   if ticks > 150.0 { return none }
   paper = run.shift.paper
   Reel {
@@ -33,7 +33,7 @@ pub fn draw(pen: Pen, run: Run) {
 // The stamp waits until the dancer's worst swings are over.
 fn draw_stamp(pen: Pen, run: Run) {
   join = latest_join(run) else return
-  ticks = run.ticks_since_join
+  ticks = run.ticks_since_join else return
   if run.shift.is_over() or not (110.0 < ticks < 520.0) { return }
 
   size = 1.6 - 0.6 * ease(ticks, 110.0, 135.0)
