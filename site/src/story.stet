@@ -76,8 +76,10 @@ fn speed(join: Join) -> Text { "{(F64(full_pace - join.slip) / 100.0).to_fixed(1
 pub fn join_rows(shift: Shift) -> List<JoinRow> {
   var rows = List<JoinRow>()
   for join in shift.joins { rows.push(row(rows.size + 1, join, words.verdict(join))) }
-  if shift.stage is :torn(join) { rows.push(row(rows.size + 1, join, "Torn")) }
-  if shift.stage is :clocked_off(some(join)) { rows.push(row(rows.size + 1, join, "Unsettled")) }
+  if shift.unheld_join() is some(join) {
+    rows.push(row(rows.size + 1, join, if shift.is_wrecked() { "Torn" } else { "Unsettled" }))
+  }
+
   rows
 }
 

@@ -3,7 +3,7 @@ import browser
 import ./ink { Pen, at }
 import ./layout { fresh_spindle, full_radius, in_turns }
 import ../rules/dancer { Band }
-import ../rules/join { clean_slip }
+import ../rules/join { Join, clean_slip }
 import ../rules/shift { Shift, Signal }
 import ../rules/spinner { full_pace }
 import ../run { Run }
@@ -29,6 +29,12 @@ pub fn draw(pen: Pen, run: Run) {
   draw_tension(pen, run.shift)
 }
 
+// The gauges stay on a join while it settles and after it tears, so that the player can see how
+// they did. Clocking off clears them.
+fn join_on_show(shift: Shift) -> Join? {
+  if shift.stage is :clocked_off(_) { none } else { shift.unheld_join() }
+}
+
 // A match is straight up. Most of the dial goes to the speeds near it.
 fn needle_turns(pace: Int) -> F64 {
   share = F64(pace) / F64(full_pace)
@@ -40,9 +46,8 @@ fn draw_dial(pen: Pen, shift: Shift) {
   ink.disc(pen, dial, dial_radius, ink.panel)
   ink.arc(pen, dial, dial_radius - 11.0, -0.37, 0.37, 12.0, ink.unlit)
 
-  // After a join the needle stays where it was, so that the player can see how they did.
   var pace = 0
-  if shift.stage is :settling(join, _) | :torn(join) {
+  if join_on_show(shift) is some(join) {
     draw_band(pen, dancer.safe_band(join.strength, join.bulge))
     pace = full_pace - join.slip
   }
@@ -102,7 +107,7 @@ fn draw_tension(pen: Pen, shift: Shift) {
 }
 
 fn strength_shown(shift: Shift) -> Int {
-  if shift.stage is :settling(join, _) | :torn(join) { return join.strength }
+  if join_on_show(shift) is some(join) { return join.strength }
   fresh = shift.paper.fresh_roll() else return shift.paper.running_roll().strength
   shift.strength_ahead(fresh)
 }

@@ -8,13 +8,8 @@ import ../words
 
 const night_stamp_seconds = 2.0
 
-fn latest_join(run: Run) -> Join? {
-  if run.shift.stage is :settling(join, _) | :torn(join) | :clocked_off(some(join)) { return join }
-  run.shift.joins.last()
-}
-
 pub fn falling_stub(run: Run) -> Reel? {
-  join = try latest_join(run)
+  join = try run.shift.latest_join()
   ticks = (try run.ticks_since_join) + 200.0 * run.seconds_since_end
   if ticks > 150.0 { return none }
   paper = run.shift.paper
@@ -32,7 +27,7 @@ pub fn draw(pen: Pen, run: Run) {
 
 // The stamp waits until the dancer's worst swings are over.
 fn draw_stamp(pen: Pen, run: Run) {
-  join = latest_join(run) else return
+  join = run.shift.latest_join() else return
   ticks = run.ticks_since_join else return
   if run.shift.is_over() or not (110.0 < ticks < 520.0) { return }
 

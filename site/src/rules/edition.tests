@@ -103,7 +103,7 @@ fn holds_if_let_go(take shift: Shift) -> Bool {
 // Holds the button until the old roll runs out, and tries letting go as the light comes on and just
 // before it goes off. Returns how many times it was lit.
 fn try_each_green(take shift: Shift, margin: Int) -> Int {
-  while shift.left_at_match() > margin { _ = shift.tick() }
+  while old_hand.left_at_match(shift) > margin { _ = shift.tick() }
   shift.hold()
   var greens = 0
   while not shift.is_over() {

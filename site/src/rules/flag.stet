@@ -13,8 +13,7 @@ pub type Flag = join_here(stub: Size) | too_late | too_fast
 // Whether the flag stays where it is. A new forecast would give up on a fair green when there was
 // less than a quarter of a second of it left, and would have nothing to say once it was taken.
 pub fn is_pinned(shift: Shift) -> Bool {
-  if shift.stage is not :brushing(_) { return is_lit_at_speed(shift) }
-  shift.reach() is some(reach) and shift.spinner.is_patch_in(reach)
+  if shift.stage is :brushing(_) { shift.is_patch_in_reach() } else { is_lit_at_speed(shift) }
 }
 
 // Whether the button is lit, with the patch at 97.5% or faster.

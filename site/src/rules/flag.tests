@@ -79,10 +79,7 @@ test "after a miss, the flag marks each fair green in turn, and then says why th
   var run = Run(edition, seed), rng = random.new(seed)
   run.hold()
   watch(edit run, rng.below(1300))
-  while run.shift.reach() is some(reach) and run.shift.spinner.is_patch_in(reach) {
-    watch(edit run, 1)
-  }
-
+  while run.shift.is_patch_in_reach() { watch(edit run, 1) }
   run.release()
   watch(edit run, rng.below(300))
   expect_flag_is_true(run)

@@ -58,7 +58,7 @@ fn is_first_green_in(band: Band, fresh: Roll, stride: Stride) -> Bool {
     spinner.drive()
     spinner.turn(stride)
     pace = spinner.patch_pace(fresh)
-    is_in_reach = spinner.reach(stride, brush_ticks) is some(reach) and spinner.is_patch_in(reach)
+    is_in_reach = spinner.is_patch_in_reach(stride, brush_ticks)
     if is_in_reach and pace >= full_pace - clean_slip { paces.push(pace) } else { paces.clear() }
   }
 

@@ -10,10 +10,16 @@ pub fn work(edit shift: Shift, margin: Int) {
   fresh = shift.paper.fresh_roll() else return
   if shift.stage is not :ready { return }
   if not shift.is_held {
-    if shift.left_at_match() <= margin { shift.hold() }
+    if left_at_match(shift) <= margin { shift.hold() }
   } else if should_release(shift, fresh) {
     shift.release()
   }
+}
+
+// What the old roll would have left when the fresh one is up to speed, if the button were held from
+// now on. It's negative if that would be too late.
+pub fn left_at_match(shift: Shift) -> Int {
+  shift.paper.left - shift.spinner.ticks_to_match() * shift.stride
 }
 
 fn should_release(shift: Shift, fresh: Roll) -> Bool {

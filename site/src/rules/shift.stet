@@ -137,6 +137,13 @@ pub fn Shift.is_over(self) -> Bool { @stage is :delivered | :torn(_) | :ran_out 
 
 pub fn Shift.is_wrecked(self) -> Bool { @stage is :torn(_) | :ran_out }
 
+// The latest join, if it isn't among those that held. It's still settling, has torn or was cut off.
+pub fn Shift.unheld_join(self) -> Join? {
+  if @stage is :settling(join, _) | :torn(join) | :clocked_off(some(join)) { join } else { none }
+}
+
+pub fn Shift.latest_join(self) -> Join? { @unheld_join() else @joins.last() }
+
 // The good copies of a shift that has ended. Only a night keeps them after a wreck.
 pub fn Shift.score(self) -> Int? {
   claim if result is some(score) { @is_over() and score * page_length == @paper.printed() }
@@ -175,6 +182,10 @@ fn Shift.ticks_to_stick(self) -> Int {
 // The stretch of the fresh roll that the brush would meet in time. The picture shows it as an arc.
 pub fn Shift.reach(self) -> Reach? { @spinner.reach(@stride, @ticks_to_stick()) }
 
+pub fn Shift.is_patch_in_reach(self) -> Bool {
+  @spinner.is_patch_in_reach(@stride, @ticks_to_stick())
+}
+
 // The strength of the weakest paper that the patch could stick to, if the brush came down now.
 pub fn Shift.strength_ahead(self, fresh: Roll) -> Int {
   nearest_core = @paper.left - @stride * @ticks_to_stick() - join_length
@@ -201,9 +212,7 @@ pub fn Shift.signal(self) -> Signal? {
 }
 
 // Whether the arc is green, and has some of the patch in it.
-pub fn Shift.is_on_the_green(self) -> Bool {
-  @signal() == :matched and @reach() is some(reach) and @spinner.is_patch_in(reach)
-}
+pub fn Shift.is_on_the_green(self) -> Bool { @signal() == :matched and @is_patch_in_reach() }
 
 // Whether letting go now is sure to make a join that holds.
 pub fn Shift.is_safe_to_release(self) -> Bool {
@@ -221,10 +230,6 @@ pub spec fn Shift.is_sure_to_hold_within(self, ticks: Int) -> Bool {
     else => false
   }
 }
-
-// What the old roll would have left when the fresh one is up to speed, if the button were held from
-// now on. It's negative if that would be too late.
-pub fn Shift.left_at_match(self) -> Int { @paper.left - @spinner.ticks_to_match() * @stride }
 
 pub fn Shift.hold(edit self) {
   claim identical(self, Shift { ..old self, is_held: true })

@@ -62,6 +62,11 @@ pub fn Spinner.is_patch_in(self, reach: Reach) -> Bool {
   @angle + reach.nearest < patch_angle or @angle + reach.farthest >= roll.full_turn
 }
 
+// Whether a brush that's down for this many ticks would meet the patch.
+pub fn Spinner.is_patch_in_reach(self, stride: Stride, ticks: Int) -> Bool {
+  @reach(stride, ticks) is some(reach) and @is_patch_in(reach)
+}
+
 // A lopsided roll's fat side moves faster than its thin side.
 pub fn Spinner.surface_pace(self, roll: Roll, angle: Angle) -> Int {
   claim 0 <= result <= 13_000
