@@ -59,6 +59,13 @@ pub fn Paper.fresh_roll(self) -> read Roll? { @rolls.get(@current + 1) }
 
 pub fn Paper.has_fresh_roll(self) -> Bool { @current + 1 < @rolls.size }
 
+// Whether the running roll is bare, with another still waiting to be joined.
+pub fn Paper.has_run_out(self) -> Bool { @left == 0 and @has_fresh_roll() }
+
+pub fn Paper.is_last_roll_through(self) -> Bool {
+  not @has_fresh_roll() and @left == 0 and @tail_gap >= press_length
+}
+
 // Pulls the web through the press. When the roll is empty, its tail follows the rest.
 pub fn Paper.run(edit self, distance: Size) {
   claim @rolls == old @rolls and @current == old @current

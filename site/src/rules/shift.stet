@@ -2,7 +2,7 @@
 import ./dancer { Band, SettlingTick, resting_tension, settling_ticks }
 import ./join { Join }
 import ./night { Night, first_stride, is_night_roll }
-import ./paper { Paper, press_length }
+import ./paper { Paper }
 import ./roll { Angle, Roll }
 import ./spinner { BrushingTick, Reach, Spinner, Stride, brush_ticks, full_pace }
 import ./web { join_length, page_length }
@@ -282,8 +282,8 @@ pub fn Shift.clock_off(edit self) {
 
   if not @can_clock_off() { return }
   @paper.cut_at_brush()
-  @paper.sweep()
-  @stage = :clocked_off(if @stage is :settling(join, _) { join } else { none })
+  unsettled = @unheld_join()
+  _ = end(edit @paper, edit @stage, :clocked_off(unsettled))
 }
 
 pub fn Shift.tick(edit self) -> Event? {
@@ -354,19 +354,19 @@ pub fn Shift.tick(edit self) -> Event? {
 
   spec was_green = @stage is :brushing(_) and @is_on_the_green()
   spec before = self
-  @run_press()
+  run_press(edit @paper, edit @running_angle, @stride)
 
   // The paper that has just gone by was allowed for when the arc showed green.
   prove if was_green {
     @ticks_to_stick_now() == before.ticks_to_stick() and @is_green_this_tick()
   }
 
-  if @has_run_out() { return @end(:ran_out) }
+  if @paper.has_run_out() { return end(edit @paper, edit @stage, :ran_out) }
   match @stage {
     :loading(tick) => @stage = if tick + 1 < loading_ticks { :loading(tick + 1) } else { :ready }
     :ready => return @spin()
     :brushing(tick) => return @brush(tick)
-    :last_roll if @is_last_roll_through() => return @end(:delivered)
+    :last_roll if @paper.is_last_roll_through() => return end(edit @paper, edit @stage, :delivered)
     else => {}
   }
 
@@ -384,24 +384,32 @@ spec fn is_true_account(join: Join, before: Paper, shift: Shift) -> Bool {
     and shift.running_angle == shift.spinner.angle
 }
 
-fn Shift.has_run_out(self) -> Bool { @paper.left == 0 and @paper.has_fresh_roll() }
+// This and `end` take fields and not the shift, so that `settle` can call them partway through a
+// tick. The shift's claims don't hold then, since the join's peak has yet to catch up.
+fn run_press(edit paper: Paper, edit angle: Angle, stride: Stride) {
+  proved require not paper.is_swept
 
-fn Shift.is_last_roll_through(self) -> Bool {
-  not @paper.has_fresh_roll() and @paper.left == 0 and @paper.tail_gap >= press_length
+  // A roll turns faster as it shrinks.
+  if paper.left > 0 {
+    step = F64(stride * 1000) / paper.running_roll().size_with(paper.left)
+    angle = roll.turned(angle, step.to_int_clamped(0, roll.full_turn))
+  }
+
+  paper.run(stride)
 }
 
-fn Shift.run_press(edit self) {
-  proved require not @is_over() and @stage is not :settling(_, _)
+// Every shift ends here.
+fn end(edit paper: Paper, edit stage: Stage, ending: Stage) -> Event {
+  proved require not paper.is_swept
+  proved require match ending {
+    :ran_out => paper.has_run_out()
+    :delivered => paper.is_last_roll_through()
+    else => ending is :torn(_) | :clocked_off(_)
+  }
 
-  @running_angle = @next_running_angle()
-  @paper.run(@stride)
-}
-
-// A roll turns faster as it shrinks.
-fn Shift.next_running_angle(self) -> Angle {
-  if @paper.left == 0 { return @running_angle }
-  step = F64(@stride * 1000) / @paper.running_roll().size_with(@paper.left)
-  roll.turned(@running_angle, step.to_int_clamped(0, roll.full_turn))
+  paper.sweep()
+  stage = ending
+  :ended
 }
 
 fn Shift.spin(edit self) -> Event? {
@@ -480,9 +488,7 @@ fn Shift.stick(edit self, take join: Join) -> Event {
 fn Shift.settle(edit self, take join: Join, tick: SettlingTick) -> Event? {
   proved require @stage == :settling(join, tick)
 
-  angle = @next_running_angle()
-  @paper.run(@stride)
-  @running_angle = angle
+  run_press(edit @paper, edit @running_angle, @stride)
   if tick + 1 == settling_ticks {
     if edit @night is some(night) { night.follow_join(join, edit @paper, edit @stride) }
     @joins.push(join)
@@ -490,13 +496,8 @@ fn Shift.settle(edit self, take join: Join, tick: SettlingTick) -> Event? {
     return :held
   }
 
-  join.peak = max(join.peak, tension_of(@paper.running_roll(), angle, join, tick + 1))
-  if join.peak > join.strength {
-    @paper.sweep()
-    @stage = :torn(join)
-    return :ended
-  }
-
+  join.peak = max(join.peak, tension_of(@paper.running_roll(), @running_angle, join, tick + 1))
+  if join.peak > join.strength { return end(edit @paper, edit @stage, :torn(join)) }
   @stage = :settling(join, tick + 1)
   none
 }
@@ -504,14 +505,4 @@ fn Shift.settle(edit self, take join: Join, tick: SettlingTick) -> Event? {
 fn next_roll(paper: Paper) -> (Stage, Spinner) {
   fresh = paper.fresh_roll() else return (:last_roll, Spinner {})
   (:loading(0), Spinner { angle: fresh.loaded_at })
-}
-
-fn Shift.end(edit self, ending: Stage) -> Event {
-  proved require not @is_over() and @stage is not :settling(_, _)
-  proved require (ending is :ran_out and @has_run_out())
-    or (ending is :delivered and @is_last_roll_through())
-
-  @paper.sweep()
-  @stage = ending
-  :ended
 }

@@ -1,3 +1,4 @@
+import ./paper { press_length }
 import ./play { pass, pass_to_end }
 import ./web { Span }
 
