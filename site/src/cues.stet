@@ -76,7 +76,7 @@ fn choose(shift: Shift) -> Cue {
     :brushing(_) => :brush_down
     :settling(_, _) => :stuck
     :loading(_) => :join_held
-    :last_roll if shift.night is not none => :over_allowance
+    :last_roll if shift.is_night() => :over_allowance
     :last_roll => :let_it_run
     :delivered | :clocked_off(_) => :edition_out
     :torn(_) => :torn

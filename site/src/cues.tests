@@ -8,10 +8,11 @@ import ./helpers {
 import ./picture/ink { Lettering }
 import ./rules/edition { Edition }
 import ./rules/paper { press_length }
-import ./rules/play { Weekday, fair_greens, join_on_first_fair_green, pass, pass_to_end }
+import ./rules/play { fair_greens, join_on_first_fair_green, pass, pass_to_end }
 import ./rules/roll { Roll }
 import ./rules/spinner { patch_angle }
 import ./rules/web { Span }
+import ./rules/weekday { Weekday }
 
 // The claims say which cue is chosen, and these two say what each cue shows.
 test "each cue has its words" {
@@ -189,9 +190,9 @@ fn pass_until_cue(edit shift: Shift, wanted: Str) {
 }
 
 // Starts each hold this many ticks after "Hold now!" appears.
-fn expect_delivered(edition: Edition, seed: Int, delay: Int) {
-  var shift = edition.deal(seed)
-  for _ in 0..edition.joins {
+fn expect_delivered(day: Weekday, seed: Int, delay: Int) {
+  var shift = day.deal(seed)
+  for _ in 0..day.joins {
     pass_until_cue(edit shift, "Hold now!")
     pass(edit shift, delay)
     expect words_for(shift) == "Hold now!"
@@ -207,21 +208,21 @@ test "holding just as the cue says to delivers a Thursday" { expect_delivered(:t
 type HalfSecond = Int where 0 <= it < 100
 
 test "any deal is delivered by holding at the first moment of the cue, the last, or any between" (
-  edition: Weekday,
+  day: Weekday,
   seed: Int,
   between: HalfSecond,
 ) {
   set_time_limit(120s)
-  for delay in [0, 99, between] { expect_delivered(edition, seed, delay) }
+  for delay in [0, 99, between] { expect_delivered(day, seed, delay) }
 }
 
 test "the last call ends just when no fair green would come, at every change of roll" (
-  edition: Weekday,
+  day: Weekday,
   seed: Int,
 ) {
   set_time_limit(120s)
-  var shift = edition.deal(seed)
-  for _ in 0..edition.joins {
+  var shift = day.deal(seed)
+  for _ in 0..day.joins {
     pass_until_cue(edit shift, "Hold now!")
     var too_late = copy shift
     pass(edit too_late, 100)

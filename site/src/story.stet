@@ -15,7 +15,7 @@ pub fn headline(shift: Shift) -> Text {
 
 pub fn lead(shift: Shift) -> Text {
   copies = words.counted(shift.paper.web.copies, "copy", "copies")
-  saved = if shift.night is none { "Only {copies} got out." } else { "{copies} got out." }
+  saved = if shift.is_night() { "{copies} got out." } else { "Only {copies} got out." }
   match shift.stage {
     :torn(join) => "{cause_of_tear(join)} {saved}"
     :ran_out => "Roll {shift.paper.current + 1} ran out before a patch met the sheet. {saved}"

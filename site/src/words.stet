@@ -40,7 +40,7 @@ pub fn targets(edition: Edition) -> Text {
 }
 
 pub fn length(edition: Edition) -> Text {
-  if edition == :sunday { "endless" } else { "{edition.joins} joins" }
+  if edition.weekday is some(weekday) { "{weekday.joins} joins" } else { "endless" }
 }
 
 pub fn day(edition: Edition) -> Text { edition.name[..1].upper_ascii() + edition.name[1..] }

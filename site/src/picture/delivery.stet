@@ -49,7 +49,7 @@ fn draw_nameplate(pen: Pen, run: Run) {
   pen.fill_style = ink.print
   pen.fill_text(run.edition.title, 812, 464, 156)
 
-  if run.shift.night is not none {
+  if run.shift.is_night() {
     ink.label(pen, "ROLL {paper.current + 1}", at(812.0, 514.0), 22, ink.steel)
     return
   }
@@ -81,7 +81,7 @@ expect [5, 6, 7, 8, 9].all(digits => counter_size(digits) * digits * 56 < 92 * 1
 // None of the other editions prints enough to reach the counter.
 fn copies_in_stack(run: Run) -> Int {
   copies = run.shift.paper.web.copies
-  if run.shift.night is none { copies } else { copies % (bundles_a_load * copies_a_bundle) }
+  if run.shift.is_night() { copies % (bundles_a_load * copies_a_bundle) } else { copies }
 }
 
 fn draw_carried_load(pen: Pen, run: Run) {

@@ -22,7 +22,7 @@ pub fn falling_stub(run: Run) -> Reel? {
 }
 
 pub fn draw(pen: Pen, run: Run) {
-  if run.shift.night is none { draw_stamp(pen, run) } else { draw_night_stamp(pen, run) }
+  if run.shift.is_night() { draw_night_stamp(pen, run) } else { draw_stamp(pen, run) }
 }
 
 // The stamp waits until the dancer's worst swings are over.

@@ -1,7 +1,10 @@
 import ./dancer
 import ./old_hand
-import ./play { Weekday, pass }
+import ./paper { press_length }
+import ./play { pass }
+import ./roll { full_turn }
 import ./spinner
+import ./web { page_length }
 
 test "Monday has 114.4 meters of paper, which would make 286 pages" {
   shift = Edition.monday.deal(1)
@@ -85,12 +88,12 @@ test "the old hand gets a few rolls into any night, and delivers it" (seed: Int)
   expect shift.stage is :delivered and shift.joins.size >= 3 and shift.is_over_allowance()
 }
 
-test "every deal can be printed" (edition: Weekday, seed: Int) {
+test "every deal can be printed" (day: Weekday, seed: Int) {
   set_time_limit(120s)
-  var shift = edition.deal(seed)
+  var shift = day.deal(seed)
   old_hand.work_to_end(edit shift, 6000)
-  expect shift.stage is :delivered and shift.joins.size == edition.joins
-  expect edition.stars_for(shift.paper.web.copies) >= 1
+  expect shift.stage is :delivered and shift.joins.size == day.joins
+  expect Edition.all[Int(day)].stars_for(shift.paper.web.copies) >= 1
 }
 
 fn holds_if_let_go(take shift: Shift) -> Bool {
@@ -121,13 +124,13 @@ fn try_each_green(take shift: Shift, margin: Int) -> Int {
 type Margin = Int where -4000 <= it <= 20_000
 
 test "letting go on the green makes a join that holds, at every change of roll" (
-  edition: Weekday,
+  day: Weekday,
   seed: Int,
   margin: Margin,
 ) {
   set_time_limit(120s)
-  var shift = edition.deal(seed)
-  for _ in 0..edition.joins {
+  var shift = day.deal(seed)
+  for _ in 0..day.joins {
     _ = try_each_green(shift, margin)
     expect try_each_green(shift, 6000) > 0
 

@@ -1,19 +1,22 @@
 // The Night Run, whose rolls are fetched one at a time for as long as little enough is wasted.
 import random { Rng }
 import ./dancer { Band }
-import ./edition { Edition }
 import ./flag { fair_ticks }
 import ./join { Join, clean_slip }
 import ./ledger { Ledger }
 import ./paper { Paper }
 import ./roll { Roll }
 import ./spinner { Spinner, Stride, brush_ticks, full_pace }
+import ./weekday { Weekday }
 
 const roll_length = 50_000
 
 // These are 3.6 m/s and 6.0 m/s.
 pub const first_stride = 18
 const top_stride = 30
+
+// The copies that it takes to earn each star.
+pub const targets = [500, 1200, 2000]
 
 pub type Night {
   seed: Int,
@@ -32,7 +35,7 @@ pub fn Night.first_rolls(self) -> List<Roll> {
 fn deal_roll(number: Size, edit rng: Rng) -> Roll {
   claim is_night_roll(number, result)
 
-  Edition.all[min(number / 2, Int(Edition.saturday))].deal_roll(roll_length, edit rng)
+  Weekday.all[min(number / 2, Int(Weekday.saturday))].deal_roll(roll_length, edit rng)
 }
 
 // Thursday's creases and Friday's bulge leave so narrow a band that the patch could be out of
@@ -67,7 +70,7 @@ fn is_first_green_in(band: Band, fresh: Roll, stride: Stride) -> Bool {
 
 // Whether a roll is what the night should have at this number.
 pub spec fn is_night_roll(number: Int, roll: Roll) -> Bool {
-  day: Edition = match number + 1 {
+  day: Weekday = match number + 1 {
     1 | 2 => :monday
     3 | 4 => :tuesday
     5 | 6 => :wednesday
@@ -79,7 +82,7 @@ pub spec fn is_night_roll(number: Int, roll: Roll) -> Bool {
   roll.length == 50_000
     and roll.strength == day.strength
     and roll.bulge == day.bulge
-    and edition.is_creased_as(day.creasing, roll.creases)
+    and weekday.is_creased_as(day.creasing, roll.creases)
 }
 
 // This goes by the figure that the desk shows, which is rounded down to a tenth of a meter.

@@ -37,7 +37,7 @@ pub type Shift {
   pub readonly running_angle: Angle = 0,
   // The joins that have held.
   pub readonly joins: List<Join> = [],
-  // This is none in the six editions that have a fixed speed and supply.
+  // This is none on a weekday, which has a fixed speed and supply.
   pub readonly night: Night? = none,
 }
   // Each change of roll made one join, which has held, is still in doubt, has torn or was cut off.
@@ -125,12 +125,12 @@ pub fn Shift.score(self) -> Int? {
   claim if result is some(score) { @is_over() and score * page_length == @paper.printed() }
   claim (result is none) == (not @is_over() or (@night is none and @stage is not :delivered))
 
-  if @stage is :delivered or (@is_over() and @night is not none) { @paper.web.copies } else { none }
+  if @stage is :delivered or (@is_over() and @is_night()) { @paper.web.copies } else { none }
 }
 
 // Whether the running roll is known to be the last. A night can't tell until its join has held.
 pub fn Shift.is_on_last_roll(self) -> Bool {
-  not @paper.has_fresh_roll() and (@night is none or @stage is not :settling(_, _))
+  not @paper.has_fresh_roll() and not (@is_night() and @stage is :settling(_, _))
 }
 
 // Whether a fresh roll is on the spindle, waiting to be joined.

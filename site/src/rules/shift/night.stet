@@ -6,11 +6,13 @@ pub fn Shift.of_night(seed: Int) -> Shift {
   Shift { ..Shift(first_stride, night.first_rolls()), night }
 }
 
+pub fn Shift.is_night(self) -> Bool { @night is not none }
+
 pub fn Shift.is_over_allowance(self) -> Bool {
   @night is some(night) and night.is_over_allowance(@paper)
 }
 
-pub fn Shift.can_clock_off(self) -> Bool { @night is not none and not @is_over() }
+pub fn Shift.can_clock_off(self) -> Bool { @is_night() and not @is_over() }
 
 // Ends a night where it stands, with the copies that were on their way.
 pub fn Shift.clock_off(edit self) {
