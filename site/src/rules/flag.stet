@@ -1,11 +1,15 @@
 // The flag on the strip. It looks ahead by playing a copy of the shift, so it allows for whatever
 // the rules do: a lopsided roll, creases, a brush that's down and the end of the old roll.
 import ./join { clean_slip }
+import ./roll { Roll }
 import ./shift { Shift }
-import ./spinner { full_pace, ticks_a_second }
+import ./spinner { Spinner, Stride, brush_ticks, full_pace, ticks_a_second }
 
 // A green is fair if it stays lit, at speed, for this long on end.
-pub const fair_ticks = ticks_a_second / 4
+const fair_ticks = ticks_a_second / 4
+
+// That's 97.5% or faster, where a join is no longer slow enough to smudge.
+fn is_at_speed(pace: Int) -> Bool { pace >= full_pace - clean_slip }
 
 // The stub is the length that the join would leave on the core.
 pub type Flag = join_here(stub: Size) | too_late | too_fast
@@ -16,7 +20,7 @@ pub fn is_pinned(shift: Shift) -> Bool {
   if shift.stage is :brushing(_) { shift.is_patch_in_reach() } else { is_lit_at_speed(shift) }
 }
 
-// Whether the button is lit, with the patch at 97.5% or faster.
+// Whether the button is lit, with the patch at speed.
 fn is_lit_at_speed(shift: Shift) -> Bool {
   // This is what promise.stet needs, for letting go to make a join that holds.
   claim if result { shift.is_held and shift.is_on_the_green() }
@@ -26,7 +30,7 @@ fn is_lit_at_speed(shift: Shift) -> Bool {
 
   shift.is_held
     and shift.paper.fresh_roll() is some(fresh)
-    and shift.spinner.patch_pace(fresh) >= full_pace - clean_slip
+    and is_at_speed(shift.spinner.patch_pace(fresh))
     and shift.is_safe_to_release()
 }
 
@@ -91,4 +95,23 @@ fn stub_if_let_go(take shift: Shift) -> Size {
   while shift.stage is :brushing(_) { _ = shift.tick() }
   :settling(join, _) = shift.stage else panic("letting go on the green makes a join")
   join.stub
+}
+
+// The patch's pace in each tick of the first fair green, if a roll is spun up from rest beside
+// paper that's long enough and strong enough. It needs no shift, so it can judge a roll that's
+// being dealt.
+pub fn first_fair_paces(fresh: Roll, stride: Stride) -> List<Int> {
+  var spinner = Spinner { angle: fresh.loaded_at }, paces = List<Int>()
+  while paces.size < fair_ticks {
+    spinner.drive()
+    spinner.turn(stride)
+    pace = spinner.patch_pace(fresh)
+    if is_at_speed(pace) and spinner.is_patch_in_reach(stride, brush_ticks) {
+      paces.push(pace)
+    } else {
+      paces.clear()
+    }
+  }
+
+  paces
 }

@@ -1,12 +1,12 @@
 // The Night Run, whose rolls are fetched one at a time for as long as little enough is wasted.
 import random { Rng }
-import ./dancer { Band }
-import ./flag { fair_ticks }
-import ./join { Join, clean_slip }
+import ./dancer
+import ./flag
+import ./join { Join }
 import ./ledger { Ledger }
 import ./paper { Paper }
 import ./roll { Roll }
-import ./spinner { Spinner, Stride, brush_ticks, full_pace }
+import ./spinner { Stride }
 import ./weekday { Weekday }
 
 const roll_length = 50_000
@@ -38,8 +38,8 @@ fn deal_roll(number: Size, edit rng: Rng) -> Roll {
   Weekday.all[min(number / 2, Int(Weekday.saturday))].deal_roll(roll_length, edit rng)
 }
 
-// Thursday's creases and Friday's bulge leave so narrow a band that the patch could be out of
-// reach for too much of it. Such a roll is dealt again.
+// A roll is dealt again unless its first fair green is safe even on the weakest of the old paper.
+// Thursday's creases and Friday's bulge leave so narrow a band that it sometimes isn't.
 fn Night.next_roll(self, paper: Paper, stride: Stride) -> Roll {
   claim is_night_roll(paper.rolls.size, result)
 
@@ -49,23 +49,8 @@ fn Night.next_roll(self, paper: Paper, stride: Stride) -> Roll {
   loop {
     fresh = deal_roll(paper.rolls.size, edit rng)
     band = dancer.safe_band(min(weakest, fresh.strength), fresh.bulge)
-    if is_first_green_in(band, fresh, stride) { return fresh }
+    if flag.first_fair_paces(fresh, stride).all(pace => band.has(pace)) { return fresh }
   }
-}
-
-// Whether a roll that's spun up from rest stays in this band through the green that would be its
-// first fair one on any stronger paper.
-fn is_first_green_in(band: Band, fresh: Roll, stride: Stride) -> Bool {
-  var spinner = Spinner { angle: fresh.loaded_at }, paces = List<Int>()
-  while paces.size < fair_ticks {
-    spinner.drive()
-    spinner.turn(stride)
-    pace = spinner.patch_pace(fresh)
-    is_in_reach = spinner.is_patch_in_reach(stride, brush_ticks)
-    if is_in_reach and pace >= full_pace - clean_slip { paces.push(pace) } else { paces.clear() }
-  }
-
-  paces.all(pace => band.has(pace))
 }
 
 // Whether a roll is what the night should have at this number.
