@@ -4,7 +4,7 @@ import math { pi }
 import ./ink { Pen, Point, at, mix }
 import ./layout { folder_mouth }
 import ./room { floor }
-import ../rules/paper { press_length }
+import ../rules/paper { Paper, press_length }
 import ../rules/web { Page, page_length }
 import ../run { Run }
 
@@ -28,7 +28,13 @@ const bin = at(964.0, floor - 56.0)
 
 pub fn draw(pen: Pen, run: Run) {
   web = run.shift.paper.web
-  draw_nameplate(pen, run)
+  draw_nameplate(pen, run.edition.title)
+  if run.shift.is_night() {
+    draw_roll_number(pen, run.shift.paper)
+  } else {
+    draw_roll_lamps(pen, run.shift.paper)
+  }
+
   ink.box(pen, folder_mouth.moved(-12.0, 60.0), 14.0, floor - folder_mouth.y - 60.0, ink.dark_iron)
   draw_carried_load(pen, run)
   draw_bundles(pen, copies_in_stack(run))
@@ -40,21 +46,22 @@ pub fn draw(pen: Pen, run: Run) {
   draw_bin(pen, web.spoiled_pages())
 }
 
-fn draw_nameplate(pen: Pen, run: Run) {
-  paper = run.shift.paper
+fn draw_nameplate(pen: Pen, title: Str) {
   ink.box(pen, at(728.0, 446.0), 168.0, 34.0, ink.brass, rounding: 4.0)
   pen.font = "bold 18px Georgia, 'Times New Roman', serif"
   pen.text_align = :center
   pen.text_baseline = :middle
   pen.fill_style = ink.print
-  pen.fill_text(run.edition.title, 812, 464, 156)
+  pen.fill_text(title, 812, 464, 156)
+}
 
-  if run.shift.is_night() {
-    ink.label(pen, "ROLL {paper.current + 1}", at(812.0, 514.0), 22, ink.steel)
-    return
-  }
+// A night can't tell how many rolls it will have.
+fn draw_roll_number(pen: Pen, paper: Paper) {
+  ink.label(pen, "ROLL {paper.current + 1}", at(812.0, 514.0), 22, ink.steel)
+}
 
-  // There's a lamp for each roll, which stays lit once the roll has been on the press.
+// A weekday has a lamp for each roll, which stays lit once the roll has been on the press.
+fn draw_roll_lamps(pen: Pen, paper: Paper) {
   for number in 0..paper.rolls.size {
     lamp = at(812.0 + 24.0 * (F64(number) - F64(paper.rolls.size - 1) / 2.0), 504.0)
     ink.disc(pen, lamp, 9.0, ink.panel)
@@ -78,7 +85,8 @@ fn counter_size(digits: Int) -> Int { 30 * counter_digits / max(digits, counter_
 expect [4, 5].map(digits => counter_size(digits)) == [30, 30]
 expect [5, 6, 7, 8, 9].all(digits => counter_size(digits) * digits * 56 < 92 * 100)
 
-// None of the other editions prints enough to reach the counter.
+// The copies that are still in the bundles by the folder. A night's would pile up to its counter,
+// so each full load is carried off. A weekday's never get that high, and they all stay.
 fn copies_in_stack(run: Run) -> Int {
   copies = run.shift.paper.web.copies
   if run.shift.is_night() { copies % (bundles_a_load * copies_a_bundle) } else { copies }
