@@ -45,6 +45,9 @@ table words_after_miss(chosen: Cue) -> Str {
 }
 
 pub fn words_for(shift: Shift) -> Str {
+  // This carries the claims on `choose` through to what the page shows.
+  claim result == choose(shift).words or result == words_after_miss(choose(shift))
+
   is_turning_from_miss = shift.has_missed and shift.spinner.pace > 0
   chosen = choose(shift)
   if is_turning_from_miss { words_after_miss(chosen) } else { chosen.words }
